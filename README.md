@@ -1,0 +1,3 @@
+# starperiod
+
+Finds likely periods in a variable star's unevenly spaced brightness measurements.

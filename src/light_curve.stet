@@ -1,0 +1,43 @@
+// A file of brightness measurements.
+import ./sheet { Invalid }
+
+// These ranges are far wider than any real data, and keep sums of squares from overflowing.
+pub type Brightness = F64 where -1e25 <= it <= 1e25
+pub type Uncertainty = F64 where 1e-25 <= it <= 1e25
+
+// The time is in days.
+pub data Measurement { time: F64, brightness: Brightness, uncertainty: Uncertainty }
+
+// Where a file's times say that the light arrived. The name of the time column is the mark.
+pub table Frame | column: Str {
+  earth         | "jd"
+  barycenter    | "bjd"
+}
+
+pub data LightCurve { frame: Frame, measurements: List<Measurement> }
+
+pub fn parse(text: Str) -> LightCurve {
+  file = sheet.parse(text)
+  frame = marked_frame(file)
+  time = file.column(frame.column)
+  brightness = file.column("brightness")
+  uncertainty = file.column("uncertainty")
+  measurements = file.rows.map(row => Measurement {
+    time: row.number(time),
+    brightness: Brightness.of(row.number(brightness))
+      else fail row.invalid("brightness must be from -1e25 to 1e25"),
+    uncertainty: Uncertainty.of(row.number(uncertainty))
+      else fail row.invalid("uncertainty must be above zero, from 1e-25 to 1e25"),
+  })
+
+  LightCurve { frame, measurements }
+}
+
+// A file that has both columns has been corrected, so its `jd` is only a record of what it was.
+fn marked_frame(file: sheet.Sheet) -> Frame {
+  if file.has_column(Frame.barycenter.column) { return :barycenter }
+  if file.has_column(Frame.earth.column) { return :earth }
+  fail Invalid {
+    message: "the header needs a column named jd (uncorrected times) or bjd (corrected times)",
+  }
+}

@@ -1,0 +1,55 @@
+import tasks
+
+fn refusal(text: Str) -> Text {
+  _ = parse(text) catch e { return e.message }
+  "accepted"
+}
+
+test "the name of the time column says whether a file is corrected" {
+  measurements: List<Measurement> = [Measurement { time: 5.5, brightness: 7.0, uncertainty: 0.1 }]
+  expect parse("jd,brightness,uncertainty\n5.5,7,0.1") == LightCurve { frame: :earth, measurements }
+
+  corrected = LightCurve { frame: :barycenter, measurements }
+  expect parse("bjd,brightness,uncertainty\n5.5,7,0.1") == corrected
+  expect parse("jd,bjd,brightness,uncertainty\n5.4,5.5,7,0.1") == corrected
+}
+
+test "a file with no clear mark is refused" {
+  header = each("hjd,brightness,uncertainty", "time,brightness,uncertainty", "# bjd,a,b")
+  expect refusal("{header}\n5.5,7,0.1")
+    == "the header needs a column named jd (uncorrected times) or bjd (corrected times)"
+}
+
+test "comments, blank lines, spaces, capitals and other columns are allowed" {
+  text = "\u{feff}# a \"log\r\nNote, Uncertainty ,BJD,Brightness\r\n  \r\n\"a, b\",0.1, 5.5 ,7\r\n"
+  expect parse(text) == parse("bjd,brightness,uncertainty\n5.5,7,0.1")
+}
+
+test "a row that can't be used is refused by its line number" {
+  start = "# log\njd,brightness,uncertainty\n\n1,7,0.1\n"
+  expect refusal(start + "2,<9.5,0.1") == "line 5: brightness must be a number, but it's \"<9.5\""
+  expect refusal(start + "nan,7,0.1") == "line 5: jd must be a number, but it's \"nan\""
+  expect refusal(start + "2,7,") == "line 5: uncertainty must be a number, but it's \"\""
+  expect refusal(start + "2,1e26,0.1") == "line 5: brightness must be from -1e25 to 1e25"
+  expect refusal(start + "2,7,{each(0.0, -0.1)}")
+    == "line 5: uncertainty must be above zero, from 1e-25 to 1e25"
+  expect refusal(start + "2,7") == "line 5: expected 3 cells, as in the header, but found 2"
+  expect refusal(start + "2,7,5,0.1") == "line 5: expected 3 cells, as in the header, but found 4"
+  expect refusal(start + "2,7,\"0.1\n3,7,0.1") == "line 5: a quote isn't closed"
+}
+
+test "a header that can't be used is refused" {
+  expect refusal("# nothing\n") == "there's no header row"
+  expect refusal("jd,brightness") == "the header has no column named uncertainty"
+  expect refusal("jd,JD,brightness,uncertainty") == "the header has more than one column named jd"
+}
+
+test "a damaged file is read or refused, with no panic or hang" (position: u16, new_byte: u8?) {
+  var input = copy "# log\njd,brightness,uncertainty,note\n1.5,7,0.1,\"a\"\n2,8,1e-2,\n".bytes
+  index = Int(position) % input.size
+  if new_byte is some(byte) { input[index] = byte } else { input.truncate(index) }
+  _ = tasks.isolated(
+    limits: tasks.Limits { cpu: :total(1s), memory: 1 << 28 },
+    () => refusal(input.utf8_lossy()).size,
+  )
+}
