@@ -1,0 +1,96 @@
+// The user's table of Earth's barycentric positions, in astronomical units (au).
+import ./sheet { Invalid }
+import ./sky { Vector }
+
+// Earth stays about 1 au from the barycenter, so a larger number is in some other unit.
+pub type Coordinate = F64 where -2.0 <= it <= 2.0
+
+// This is far wider than any real table, and keeps the gap between two rows from overflowing.
+pub type Date = F64 where -1e9 <= it <= 1e9
+
+pub data Row { time: Date, x: Coordinate, y: Coordinate, z: Coordinate }
+
+pub type Ephemeris { pub readonly rows: List<Row> }
+  where rows.size >= 2 and every i in 1..rows.size { rows[i - 1].time < rows[i].time }
+
+pub fn parse(text: Str) -> Ephemeris {
+  file = sheet.parse(text)
+  time = file.column("jd")
+  (x, y, z) = (file.column("x"), file.column("y"), file.column("z"))
+  var rows = List<Row>()
+  for line in file.rows {
+    row = Row {
+      time: Date.of(line.number(time)) else fail line.invalid("jd must be from -1e9 to 1e9"),
+      x: read_coordinate(line, x),
+      y: read_coordinate(line, y),
+      z: read_coordinate(line, z),
+    }
+
+    if rows.last() is some(previous) and row.time <= previous.time {
+      fail line.invalid("jd must be later than in the row before")
+    }
+
+    rows.push(row)
+  }
+
+  if rows.size < 2 {
+    fail Invalid { message: "the table needs at least two positions" }
+  }
+
+  Ephemeris { rows }
+}
+
+fn read_coordinate(line: sheet.Row, column: sheet.Column) -> Coordinate {
+  Coordinate.of(line.number(column))
+    else fail line.invalid("positions must be in astronomical units, from -2 to 2")
+}
+
+pub fn Ephemeris.first_time(self) -> F64 { @rows[0].time }
+pub fn Ephemeris.last_time(self) -> F64 { @rows[@rows.size - 1].time }
+
+// Returns the two neighboring rows that enclose the time, or none if it's outside the table.
+pub fn Ephemeris.rows_around(self, time: F64) -> (Row, Row)? {
+  claim (result is not none) == (@rows[0].time <= time <= @rows[@rows.size - 1].time)
+  claim if result is some((before, after)) {
+    before.time <= time <= after.time and any i in 1..@rows.size {
+      identical(before, @rows[i - 1]) and identical(after, @rows[i])
+    }
+  }
+
+  if not (@first_time() <= time <= @last_time()) { return none }
+  next = max(@rows.partition_point(row => row.time < time), 1)
+  (@rows[next - 1], @rows[next])
+}
+
+// Interpolates along a straight line. With a row for each day, that's within 0.02 light-seconds.
+pub fn Ephemeris.position_at(self, time: F64) -> Vector? {
+  claim (result is not none) == (@rows[0].time <= time <= @rows[@rows.size - 1].time)
+
+  // A position is never a guess beyond the two rows around it.
+  claim if result is some(position) and @rows_around(time) is some((before, after)) {
+    is_between(position.x, before.x, after.x)
+      and is_between(position.y, before.y, after.y)
+      and is_between(position.z, before.z, after.z)
+  }
+
+  (before, after) = try @rows_around(time)
+  progress = (time - before.time) / (after.time - before.time)
+  Vector {
+    x: interpolate(before.x, after.x, progress),
+    y: interpolate(before.y, after.y, progress),
+    z: interpolate(before.z, after.z, progress),
+  }
+}
+
+fn interpolate(start: Coordinate, end: Coordinate, progress: F64) -> F64 {
+  require 0.0 <= progress <= 1.0
+
+  claim is_between(result, start, end)
+
+  start + (end - start) * progress
+}
+
+// The margin allows for rounding.
+spec fn is_between(value: F64, start: F64, end: F64) -> Bool {
+  min(start, end) - 1e-14 <= value <= max(start, end) + 1e-14
+}
