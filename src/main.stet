@@ -2,22 +2,69 @@
 import cli
 import io
 import system
+import ./correction { Corrected, Geometry }
+import ./ephemeris
 import ./light_curve
+import ./sky
 
 // Finds likely periods in a variable star's brightness measurements.
-data Options { file: cli.File }
+//
+// Each FILE is CSV with the columns jd, brightness and uncertainty. If its times are already
+// corrected to the barycenter, it has bjd in place of jd, and needs no --earth, --ra or --dec.
+data Options {
+  earth: cli.File?,  // Earth's barycentric positions: CSV with jd, x, y and z, in equatorial au
+  ra: sky.RightAscension?,  // the star's right ascension: degrees, or hours as in 19:25:27.9
+  dec: sky.Declination?,  // the star's declination: degrees, as in 42.784 or +42:47:04
+  command: Command,
+}
+  where (earth is none) == (ra is none) and (ra is none) == (dec is none),
+    "--earth, --ra and --dec have to be given together"
 
-Options is cli.Cli { file as "FILE" }
+type Command =
+  | correct(files: Files)  // print the measurements with corrected times, and marked as such
 
-// Returns the failure for a file that was read, but can't be used.
-fn refused(file: cli.File, reason: Str) -> Refused { Refused { message: "{file}: {reason}" } }
+type Files = List<cli.File> where it.size > 0
 
+Options is cli.Cli {
+  earth as "--earth TABLE", ra as "--ra RA", dec as "--dec DEC", command as "COMMAND"
+}
+
+// The failure for input that was read, but can't be used.
 data Refused { message: Text }
 
+fn refused(file: cli.File, reason: Str) -> Refused { Refused { message: "{file}: {reason}" } }
+
+fn read_geometry(options: Options) -> Geometry? {
+  file = try options.earth
+  text = io.read_text(file.path())
+  earth = ephemeris.parse(text) catch e { fail refused(file, e.message) }
+  Geometry { earth, star: sky.direction(try options.ra, try options.dec) }
+}
+
+fn read_corrected(files: [cli.File], geometry: Geometry?) -> Corrected {
+  var corrected = Corrected.new()
+  for file in files {
+    text = io.read_text(file.path())
+    curve = light_curve.parse(text) catch e { fail refused(file, e.message) }
+    corrected.add(curve, geometry) catch refusal { fail refused(file, explain_refusal(refusal)) }
+  }
+
+  corrected
+}
+
+fn explain_refusal(refusal: correction.Refusal) -> Text {
+  match refusal {
+    :no_geometry => "its times aren't marked as corrected, so give --earth, --ra and --dec"
+    :outside_table(time, first, last) =>
+      "jd {time} is outside the table of Earth's positions, which runs from {first} to {last}"
+  }
+}
+
 fn run(options: Options) -> Text {
-  text = io.read_text(options.file.path())
-  curve = light_curve.parse(text) catch e { fail refused(options.file, e.message) }
-  "{curve.measurements.size.with_noun("measurement", "measurements")}\n"
+  geometry = read_geometry(options)
+  match options.command {
+    :correct(files) => read_corrected(files, geometry).to_csv()
+  }
 }
 
 // Prints the message on standard error, with any control characters escaped, and returns the code.

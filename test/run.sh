@@ -19,10 +19,10 @@ expect_text() {
 }
 
 printf 'bjd,brightness,uncertainty\n1,7,0.1\n' > star.csv
-expect_exit 0 "$PROGRAM" star.csv
-expect_text out '1 measurement'
+expect_exit 0 "$PROGRAM" correct star.csv
+diff star.csv out
 
-expect_exit 2 "$PROGRAM" missing
+expect_exit 2 "$PROGRAM" correct missing
 expect_text err 'no such file or folder'
 
 expect_exit 0 "$PROGRAM" --help
