@@ -1,0 +1,152 @@
+// The weighted Lomb-Scargle periodogram with a floating mean (Zechmeister and Kürster, 2009): at
+// each frequency, the weighted least-squares fit of a sine wave and a constant.
+import math { tau }
+import ./correction { Corrected }
+import ./light_curve { Uncertainty }
+
+// A wave and a constant have three unknowns, so they fit any three times at every frequency.
+pub const min_distinct_times = 4
+
+// A wave that varies less than this across the measurements can't be told from rounding errors.
+const min_wave_variance = 1e-10
+
+pub type Unusable = too_few_times | constant_brightness
+
+// `power` is the share of the weighted variance that the wave explains, from 0 to 1. `amplitude` is
+// half of the wave's range, in the units of the brightness.
+pub data Fit { power: F64, amplitude: F64 }
+
+// Times count from the most precise measurement. Its terms in the sums are then exactly 0, so it
+// can't round the others away, however much heavier it is. A residual is the distance from the
+// weighted mean, in units of the Series' `scale`.
+pub data Point { time: F64, weight: F64, residual: F64 }
+
+pub type Series {
+  pub readonly points: List<Point>,
+  pub readonly span: F64,  // the days from the first measurement to the last
+  pub readonly total_weight: F64,
+  scale: F64,
+  variance: F64,
+  noise_floor: F64,
+}
+
+pub fn weight(uncertainty: Uncertainty) -> F64 {
+  // Even the most uncertain measurement counts for something.
+  claim result > 0.0
+
+  1.0 / (uncertainty * uncertainty)
+}
+
+pub proof fn uncertain_never_counts_for_more(precise: Uncertainty, uncertain: Uncertainty) {
+  require uncertain >= precise
+
+  claim weight(uncertain) <= weight(precise)
+
+  prove uncertain * uncertain >= precise * precise
+}
+
+// The margin is there because two neighboring floats can round to the same weight.
+pub proof fn uncertain_counts_for_less(precise: Uncertainty, uncertain: Uncertainty) {
+  require uncertain >= precise * 1.000001
+
+  claim weight(uncertain) < weight(precise)
+
+  prove uncertain * uncertain >= precise * precise * 1.000001
+}
+
+pub fn Series.new(corrected: Corrected) -> Series {
+  // Every measurement takes part, with the weight of its own uncertainty.
+  claim if succeeds {
+    result.points.size == corrected.measurements.size and every i, each in corrected.measurements {
+      identical(result.points[i].weight, weight(each.uncertainty))
+    }
+  }
+
+  all = corrected.measurements
+  var times = all.map(each => each.time)
+  times.sort_by(time => time)
+  times.dedup()
+  if times.size < min_distinct_times { fail Unusable.too_few_times }
+
+  origin = all.min_by(each => each.uncertainty) else panic("there are measurements")
+  var scale = 0.0
+  for each in all {
+    scale = max(scale, (each.brightness - origin.brightness).abs())
+  }
+
+  if scale == 0.0 { fail Unusable.constant_brightness }
+
+  weights = all.map(each => weight(each.uncertainty))
+  levels = all.map(each => (each.brightness - origin.brightness) / scale)
+  total_weight = math.sum(weights)
+  mean = math.dot(weights, levels) / total_weight
+  points = List.filled_by(all.size, i => Point {
+    time: all[i].time - origin.time,
+    weight: weights[i],
+    residual: levels[i] - mean,
+  })
+
+  other_weight = math.sum_of(points, point => if point.time == 0.0 { 0.0 } else { point.weight })
+
+  Series {
+    points,
+    span: times[times.size - 1] - times[0],
+    total_weight,
+    scale,
+    variance: math.sum_of(points, point => point.weight * point.residual.powi(2)) / total_weight,
+    noise_floor: min_wave_variance * other_weight / total_weight,
+  }
+}
+
+// Weighted sums over the points at one frequency, where c is the cosine of a point's phase less 1,
+// s is its sine, and r is its residual.
+data Sums {
+  c: F64 = 0.0,
+  s: F64 = 0.0,
+  cc: F64 = 0.0,
+  cs: F64 = 0.0,
+  ss: F64 = 0.0,
+  rc: F64 = 0.0,
+  rs: F64 = 0.0,
+}
+
+// The frequency is in cycles a day.
+pub fn Series.fit(self, frequency: F64) -> Fit {
+  var sums = Sums {}
+  for point in @points {
+    phase = tau * (frequency * point.time)
+    (c, s) = (phase.cos() - 1.0, phase.sin())
+    sums.c += point.weight * c
+    sums.s += point.weight * s
+    sums.cc += point.weight * c * c
+    sums.cs += point.weight * c * s
+    sums.ss += point.weight * s * s
+    sums.rc += point.weight * point.residual * c
+    sums.rs += point.weight * point.residual * s
+  }
+
+  @solve(sums)
+}
+
+// Turns the phase so that the cosine and the sine are uncorrelated, as Lomb's time offset does, and
+// fits each of them alone. On a regular schedule, one or both can be constant and explain nothing.
+fn Series.solve(self, sums: Sums) -> Fit {
+  (mean_c, mean_s) = (sums.c / @total_weight, sums.s / @total_weight)
+  cc = sums.cc / @total_weight - mean_c * mean_c
+  cs = sums.cs / @total_weight - mean_c * mean_s
+  ss = sums.ss / @total_weight - mean_s * mean_s
+  (rc, rs) = (sums.rc / @total_weight, sums.rs / @total_weight)
+
+  turn = (2.0 * cs).atan2(cc - ss) / 2.0
+  var explained = 0.0, squared_amplitude = 0.0
+  for (x, y) in [(turn.cos(), turn.sin()), (-turn.sin(), turn.cos())] {
+    wave_variance = x * x * cc + 2.0 * x * y * cs + y * y * ss
+    if wave_variance <= @noise_floor { continue }
+    covariance = x * rc + y * rs
+    coefficient = covariance / wave_variance
+    explained += coefficient * covariance
+    squared_amplitude += coefficient * coefficient
+  }
+
+  Fit { power: explained / @variance, amplitude: @scale * squared_amplitude.sqrt() }
+}

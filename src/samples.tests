@@ -1,0 +1,58 @@
+// Made-up observations, and a plain model of the periodogram, for the tests of several modules.
+import math { tau }
+import random
+import ./correction { Corrected }
+import ./light_curve { LightCurve, Measurement }
+import ./periodogram { Series }
+
+pub const first_day = 2_460_000.0
+
+pub fn series_of(measurements: [Measurement]) -> Series {
+  var corrected = Corrected.new()
+  corrected.add(LightCurve { frame: :barycenter, measurements: copy measurements }, none) catch _ {
+    panic("a corrected file is never refused")
+  }
+
+  Series.new(corrected)
+}
+
+// Times that have no rhythm, and aren't in order.
+pub fn random_times(count: Size, days: F64, seed: Int) -> List<F64> {
+  var rng = random.new(seed)
+  List.filled_by(count, _ => first_day + days * rng.float())
+}
+
+// A wave of amplitude 0.5, with no noise.
+pub fn wave(times: [F64], period: F64, uncertainty: F64 = 0.1) -> List<Measurement> {
+  times.map(time => Measurement {
+    time,
+    brightness: 9.0 + 0.5 * (tau * (time - first_day) / period + 1.0).sin(),
+    uncertainty,
+  })
+}
+
+// Gives each measurement an uncertainty from 0.05 to 0.5, and an error to match.
+pub fn with_noise(measurements: [Measurement], seed: Int) -> List<Measurement> {
+  var rng = random.stream(seed, 1)
+  measurements.map(each => {
+    uncertainty = 0.05 + 0.45 * rng.float()
+    Measurement { ..each, brightness: each.brightness + uncertainty * rng.normal(), uncertainty }
+  })
+}
+
+// The share of a constant's chi-squared that goes away when a sine wave is fitted too. Each term is
+// projected out of the data in turn (Gram-Schmidt), which shares no formula with the real code.
+pub fn model_power(measurements: [Measurement], frequency: F64) -> F64 {
+  angle_of = measurements.map(each => tau * frequency * (each.time - first_day))
+  ones = measurements.map(each => 1.0 / each.uncertainty)
+  cosines = without(List.filled_by(ones.size, i => ones[i] * angle_of[i].cos()), ones)
+  sines = without(List.filled_by(ones.size, i => ones[i] * angle_of[i].sin()), ones)
+  before = without(measurements.map(each => each.brightness / each.uncertainty), ones)
+  after = without(without(before, cosines), without(sines, cosines))
+  1.0 - math.dot(after, after) / math.dot(before, before)
+}
+
+fn without(values: [F64], term: [F64]) -> List<F64> {
+  share = math.dot(values, term) / math.dot(term, term)
+  List.filled_by(values.size, i => values[i] - share * term[i])
+}
