@@ -1,0 +1,82 @@
+// Finds the periodogram's highest peaks, and ranks them.
+import ./grid { Grid }
+import ./periodogram { Series }
+
+pub type Count = Int where it >= 1, "must be at least 1"
+
+// A peak's top can lie between two grid points, and be a few percent higher than both. So every
+// peak that reaches this share of the last place's power could still take that place.
+const contender_share = 0.9
+
+// Each zoom is 8 times finer than the last, so a peak's top is found to 1/4096 of a grid step.
+const zoom_rounds = 4
+const zoom_steps = 16
+
+// Powers are rounded to this many places, so that exact aliases tie whatever their rounding errors.
+const power_places = 6
+
+// This rules out NaN, which has no rank.
+pub type Power = F64 where it >= 0.0
+
+pub data Candidate {
+  frequency: F64,
+  power: Power,
+  amplitude: F64,
+  is_at_edge: Bool,  // The power is still rising where the searched range ends.
+}
+
+// Returns the best peaks, best first. Of two that tie, the longer period comes first.
+pub fn find(series: Series, trials: Grid, count: Count) -> List<Candidate> {
+  claim result.size <= count
+  claim every i in 1..result.size { result[i - 1].power >= result[i].power }
+
+  powers = List.filled_by(trials.size, i => series.fit(trials.at(i)).power)
+  best_first(contenders(powers, count).map(i => refine(series, trials, i)), count)
+}
+
+fn best_first(take peaks: List<Candidate>, count: Count) -> List<Candidate> {
+  claim result.size == min(count, old peaks.size)
+  claim every i in 1..result.size { result[i - 1].power >= result[i].power }
+
+  // The second sort is stable, so the first one settles its ties.
+  peaks.sort_by(peak => peak.frequency)
+  peaks.sort_by(peak => -peak.power)
+  peaks.truncate(count)
+  peaks
+}
+
+// Returns the positions of the peaks that may be among the highest `count` once they're refined.
+fn contenders(powers: [F64], count: Count) -> List<Int> {
+  var peaks = List<Int>()
+  for i, power in powers {
+    is_above_left = i == 0 or power > powers[i - 1]
+    is_above_right = i == powers.size - 1 or power >= powers[i + 1]
+    if is_above_left and is_above_right { peaks.push(i) }
+  }
+
+  if peaks.size <= count { return peaks }
+  peaks.sort_by(i => -powers[i])
+  last_place = powers[peaks[count - 1]]
+  peaks.filter(i => powers[i] >= contender_share * last_place)
+}
+
+// Zooms in on the top of the peak at this position of the grid.
+fn refine(series: Series, trials: Grid, index: Int) -> Candidate {
+  var zoom = trials, best = index, is_first = index == 0, is_last = index == trials.size - 1
+  for _ in 0..zoom_rounds {
+    zoom =
+      grid.between(zoom.at(max(best - 1, 0)), zoom.at(min(best + 1, zoom.size - 1)), zoom_steps)
+    powers = List.filled_by(zoom.size, i => series.fit(zoom.at(i)).power)
+    best = powers.find_max_by(power => power) else panic("a grid has frequencies")
+    is_first = is_first and best == 0
+    is_last = is_last and best == zoom.size - 1
+  }
+
+  fit = series.fit(zoom.at(best))
+  Candidate {
+    frequency: zoom.at(best),
+    power: fit.power.round_to(power_places),
+    amplitude: fit.amplitude,
+    is_at_edge: is_first or is_last,
+  }
+}

@@ -1,0 +1,45 @@
+// Evenly spaced trial frequencies, in cycles a day.
+
+// A peak is about one cycle over the span of the measurements wide, so this many steps fit in it.
+const steps_per_peak = 10.0
+
+// The most times that the shortest period may fit in the span. That's a century of a ten-minute
+// period, and a grid of 50 million frequencies. Far more usually means a mistyped time.
+pub const max_cycles = 5_000_000
+
+pub type Period = F64 where it > 0.0, "must be above zero"
+
+pub type Unsearchable = no_periods | too_many_cycles
+
+pub data Grid { first: F64, step: F64, size: Size }
+
+pub fn Grid.at(self, index: Int) -> F64 { @first + @step * F64(index) }
+pub fn Grid.last(self) -> F64 { @at(@size - 1) }
+
+// Returns a grid that includes both of its ends.
+pub fn between(low: F64, high: F64, steps: Size) -> Grid {
+  require steps > 0
+
+  Grid { first: low, step: (high - low) / F64(steps), size: steps + 1 }
+}
+
+// Returns a grid that's fine enough for measurements that span this many days.
+pub fn for_periods(shortest: F64, longest: F64, span: F64) -> Grid {
+  if longest <= shortest { fail Unsearchable.no_periods }
+  (low, high) = (1.0 / longest, 1.0 / shortest)
+  if high * span > F64(max_cycles) { fail Unsearchable.too_many_cycles }
+  steps =
+    ((high - low) * span * steps_per_peak).ceil().to_int() else panic("the cycles are limited")
+  between(low, high, max(steps, 1))
+}
+
+test "a grid runs from the longest period to the shortest, in ten steps for each peak" {
+  expect for_periods(0.5, 4.0, span: 100.0) == Grid { first: 0.25, step: 0.001, size: 1751 }
+  expect for_periods(2.0, 2.0001, span: 1.0).size == 2
+}
+
+test "a range that's empty or far too fine is refused" {
+  expect for_periods(2.0, each(1.0, 2.0), span: 100.0) fails :no_periods
+  expect for_periods(each(1e-5, 1e-320), 1.0, span: 100.0) fails :too_many_cycles
+  expect for_periods(1.0, 2.0, span: F64.infinity()) fails :too_many_cycles
+}
