@@ -8,8 +8,8 @@ pub type Count = Int where it >= 1, "must be at least 1"
 // peak that reaches this share of the last place's power could still take that place.
 const contender_share = 0.9
 
-// Each zoom is 8 times finer than the last, so a peak's top is found to 1/4096 of a grid step.
-const zoom_rounds = 4
+// Each zoom is 8 times finer than the last. Seven reach the last digit that the report shows.
+const zoom_rounds = 7
 const zoom_steps = 16
 
 // Powers are rounded to this many places, so that exact aliases tie whatever their rounding errors.

@@ -2,9 +2,13 @@
 import cli
 import io
 import system
+import ./candidates
 import ./correction { Corrected, Geometry }
 import ./ephemeris
+import ./grid
 import ./light_curve
+import ./periodogram { Series }
+import ./report { Report }
 import ./sky
 
 // Finds likely periods in a variable star's brightness measurements.
@@ -21,9 +25,22 @@ data Options {
     "--earth, --ra and --dec have to be given together"
 
 type Command =
-  | correct(files: Files)  // print the measurements with corrected times, and marked as such
+  | find(files: Files, Search)  // print the likeliest periods, and flag possible aliases
+  | correct(files: Files)       // print the measurements with corrected times, and marked as such
 
 type Files = List<cli.File> where it.size > 0
+
+data Search {
+  min_period: grid.Period = 0.05,  // the shortest period to try
+  max_period: grid.Period?,  // the longest period to try (default: the span of the measurements)
+  top: candidates.Count = 5,  // how many candidates to list
+}
+  where max_period is none or (max_period is some(longest) and min_period < longest),
+    "--max-period has to be above --min-period"
+
+Search is cli.Cli {
+  min_period as "--min-period DAYS", max_period as "--max-period DAYS"
+}
 
 Options is cli.Cli {
   earth as "--earth TABLE", ra as "--ra RA", dec as "--dec DEC", command as "COMMAND"
@@ -60,9 +77,37 @@ fn explain_refusal(refusal: correction.Refusal) -> Text {
   }
 }
 
+fn find_periods(corrected: Corrected, search: Search) -> Report {
+  series = Series.new(corrected) catch e { fail Refused { message: explain_unusable(e) } }
+  (shortest, longest) = (search.min_period, search.max_period else series.span)
+  trials = grid.for_periods(shortest, longest, series.span) catch e {
+    fail Refused { message: explain_unsearchable(e, shortest, series.span) }
+  }
+
+  Report { candidates: candidates.find(series, trials, search.top), series, trials }
+}
+
+fn explain_unusable(reason: periodogram.Unusable) -> Text {
+  match reason {
+    :too_few_times =>
+      "a period needs measurements at {periodogram.min_distinct_times} or more different times"
+    :constant_brightness => "the brightness never changes, so it has no period"
+  }
+}
+
+fn explain_unsearchable(reason: grid.Unsearchable, shortest: F64, span: F64) -> Text {
+  match reason {
+    :no_periods => "the measurements span only {span} days, so give a --min-period below that"
+    :too_many_cycles =>
+      "the measurements span {span} days, which is over {grid.max_cycles.with_commas()} periods of "
+        + "{shortest} days, so look for a mistyped time, or raise --min-period"
+  }
+}
+
 fn run(options: Options) -> Text {
   geometry = read_geometry(options)
   match options.command {
+    :find(files, search) => find_periods(read_corrected(files, geometry), search).text()
     :correct(files) => read_corrected(files, geometry).to_csv()
   }
 }

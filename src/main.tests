@@ -1,5 +1,8 @@
 // These tests run the real main on a simulated machine.
+import math { tau }
 import server/scenarios { CommandResult, run_command, write_file }
+import ./light_curve { Measurement }
+import ./samples { first_day, random_times, wave }
 
 // On day 100, Earth is 1 au from the barycenter toward the star that `geometry` names.
 const geometry = "--earth earth.csv --ra 06:00:00 --dec -00:00:00"
@@ -70,5 +73,87 @@ test "the star's direction has to be complete and in range" with scenarios {
     expect is_usage_error("correct raw.csv --earth earth.csv --ra 10", "given together")
     expect is_usage_error("correct raw.csv --ra 10 --dec 10", "given together")
     expect is_usage_error("correct raw.csv --earth earth.csv --ra 10 --dec 91", "from -90 to 90")
+  })
+}
+
+fn write_curve(path: Str, time_column: Str, measurements: [Measurement]) {
+  rows = measurements.map(each => "{each.time},{each.brightness},{each.uncertainty}\n")
+  write_file(path, "{time_column},brightness,uncertainty\n" + rows.join(""))
+}
+
+test "the report ranks the candidates, and marks one at the edge of the range" with scenarios {
+  with_tool(() => {
+    write_curve("star.csv", "bjd", wave(random_times(200, 30.0, 1), period: 2.5))
+    expect run_command("find star.csv --min-period 1 --top 2") == CommandResult {
+      stdout: """
+        Measurements: 200 over 29.6609 days
+        Searched:     periods from 1 to 29.6609 days, at 288 frequencies
+
+        Rank  Period (days)  Cycles/day  Power   Amplitude  Flags
+          #1  2.5            0.4         1.0000  0.5
+          #2  2.0872745      0.47909368  0.0912  0.149
+
+        """,
+    }
+
+    expect run_command("find star.csv --min-period 1 --max-period 2.45 --top 1") == CommandResult {
+      stdout: """
+        Measurements: 200 over 29.6609 days
+        Searched:     periods from 1 to 2.45 days, at 177 frequencies
+
+        Rank  Period (days)  Cycles/day  Power   Amplitude  Flags
+          #1  2.45           0.40816327  0.8254  0.45       edge of range
+
+        The power is still rising at an edge of the range. Try a wider --min-period or --max-period.
+
+        """,
+    }
+  })
+}
+
+// Earth's orbit shifts the times by up to a fifth of this star's 43-minute period.
+test "a fast star fits exactly only if each of its files is corrected once" with scenarios {
+  with_tool(() => {
+    offset_on = List.filled_by(201, day => (tau * F64(day) / 365.25).cos())
+    rows = List.filled_by(201, day => "{first_day + F64(day)},{offset_on[day]},0,0\n")
+    write_file("orbit.csv", "jd,x,y,z\n" + rows.join(""))
+    seen = wave(random_times(30, 199.0, 1).map(time => time + 0.5), period: 0.03).map(each => {
+      offset = (tau * (each.time - first_day) / 365.25).cos()
+      Measurement { ..each, time: each.time - offset * 499.004784 / 86_400.0 }
+    })
+
+    write_curve("seen.csv", "jd", seen)
+    write_curve("mismarked.csv", "bjd", seen)
+    write_curve("archive.csv", "bjd", wave(random_times(30, 400.0, 2), period: 0.03))
+
+    options = "--earth orbit.csv --ra 0 --dec 0 --min-period 0.0299 --max-period 0.0301 --top 1"
+    best = run_command("find seen.csv archive.csv {options}").stdout.lines()[4].words().list()
+    expect best[1].to_float() is some(period) and period.is_near(0.03, 1e-8)
+    expect best[3] == "1.0000"
+
+    smeared =
+      run_command("find mismarked.csv archive.csv {options}").stdout.lines()[4].words().list()
+    expect smeared[3].to_float() is some(power) and power < 0.9
+  })
+}
+
+test "a search that can't be made is refused" with scenarios {
+  with_tool(() => {
+    write_curve("star.csv", "bjd", wave([1.0, 2.0, 3.0, 5.0], period: 2.5))
+    write_file("flat.csv", "bjd,brightness,uncertainty\n1,7,1\n2,7,1\n3,7,1\n4,7,1\n")
+    expect run_command("find done.csv")
+      == failure(1, "a period needs measurements at 4 or more different times")
+    expect run_command("find flat.csv")
+      == failure(1, "the brightness never changes, so it has no period")
+    expect run_command("find star.csv --min-period 4")
+      == failure(1, "the measurements span only 4 days, so give a --min-period below that")
+    expect run_command("find star.csv --min-period 1e-7") == failure(
+      1,
+      "the measurements span 4 days, which is over 5,000,000 periods of 1e-7 days, "
+        + "so look for a mistyped time, or raise --min-period",
+    )
+    expect is_usage_error("find star.csv --min-period 2 --max-period 2", "has to be above")
+    expect is_usage_error("find star.csv --min-period 0", "must be above zero")
+    expect is_usage_error("find star.csv --top 0", "must be at least 1")
   })
 }
