@@ -22,6 +22,12 @@ pub fn random_times(count: Size, days: F64, seed: Int) -> List<F64> {
   List.filled_by(count, _ => first_day + days * rng.float())
 }
 
+// One time in each night, within the same six hours.
+pub fn nightly_times(nights: Size, seed: Int) -> List<F64> {
+  var rng = random.new(seed)
+  List.filled_by(nights, night => first_day + F64(night) + 0.25 * rng.float())
+}
+
 // A wave of amplitude 0.5, with no noise.
 pub fn wave(times: [F64], period: F64, uncertainty: F64 = 0.1) -> List<Measurement> {
   times.map(time => Measurement {
