@@ -2,6 +2,7 @@
 import cli
 import io
 import system
+import ./aliases
 import ./candidates
 import ./correction { Corrected, Geometry }
 import ./ephemeris
@@ -34,12 +35,15 @@ data Search {
   min_period: grid.Period = 0.05,  // the shortest period to try
   max_period: grid.Period?,  // the longest period to try (default: the span of the measurements)
   top: candidates.Count = 5,  // how many candidates to list
+  min_rhythm: aliases.Threshold = 0.3,  // how strong a rhythm has to be to flag aliases, up to 1
 }
   where max_period is none or (max_period is some(longest) and min_period < longest),
     "--max-period has to be above --min-period"
 
 Search is cli.Cli {
-  min_period as "--min-period DAYS", max_period as "--max-period DAYS"
+  min_period as "--min-period DAYS",
+  max_period as "--max-period DAYS",
+  min_rhythm as "--min-rhythm STRENGTH"
 }
 
 Options is cli.Cli {
@@ -84,7 +88,9 @@ fn find_periods(corrected: Corrected, search: Search) -> Report {
     fail Refused { message: explain_unsearchable(e, shortest, series.span) }
   }
 
-  Report { candidates: candidates.find(series, trials, search.top), series, trials }
+  found = candidates.find(series, trials, search.top)
+  pairs = aliases.find(series, found, search.min_rhythm)
+  Report { series, trials, candidates: found, aliases: pairs }
 }
 
 fn explain_unusable(reason: periodogram.Unusable) -> Text {

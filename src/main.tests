@@ -2,7 +2,7 @@
 import math { tau }
 import server/scenarios { CommandResult, run_command, write_file }
 import ./light_curve { Measurement }
-import ./samples { first_day, random_times, wave }
+import ./samples { first_day, nightly_times, random_times, wave }
 
 // On day 100, Earth is 1 au from the barycenter toward the star that `geometry` names.
 const geometry = "--earth earth.csv --ra 06:00:00 --dec -00:00:00"
@@ -93,6 +93,8 @@ test "the report ranks the candidates, and marks one at the edge of the range" w
           #1  2.5            0.4         1.0000  0.5
           #2  2.0872745      0.47909368  0.0912  0.149
 
+        No two of these candidates are a strong rhythm of the observation times apart.
+
         """,
     }
 
@@ -104,10 +106,39 @@ test "the report ranks the candidates, and marks one at the edge of the range" w
         Rank  Period (days)  Cycles/day  Power   Amplitude  Flags
           #1  2.45           0.40816327  0.8254  0.45       edge of range
 
+        No two of these candidates are a strong rhythm of the observation times apart.
+
         The power is still rising at an edge of the range. Try a wider --min-period or --max-period.
 
         """,
     }
+  })
+}
+
+test "the report flags both candidates of each pair of aliases" with scenarios {
+  with_tool(() => {
+    write_curve("star.csv", "bjd", wave(nightly_times(100, seed: 1), period: 4.0))
+    expect run_command("find star.csv --min-period 0.7 --top 4") == CommandResult {
+      stdout: """
+        Measurements: 100 over 98.9649 days
+        Searched:     periods from 0.7 to 98.9649 days, at 1,405 frequencies
+
+        Rank  Period (days)  Cycles/day  Power   Amplitude  Flags
+          #1  4              0.25        1.0000  0.5        possible alias of #2, #3
+          #2  1.3343059      0.74945333  0.8555  0.447      possible alias of #1, #3
+          #3  0.80031096     1.2495143   0.8011  0.465      possible alias of #1, #2
+          #4  1.3082591      0.7643746   0.0649  0.13
+
+        Possible aliases (either one of a pair may be an echo of the observing schedule):
+          #1 and #2 add up to about 0.9995 cycles/day, a 1.001-day rhythm of strength 0.91
+          #1 and #3 differ by about 0.9995 cycles/day, a 1-day rhythm of strength 0.91
+          #2 and #3 add up to about 1.999 cycles/day, a 0.5001-day rhythm of strength 0.68
+
+        """,
+    }
+
+    expect not run_command("find star.csv --min-period 0.7 --min-rhythm 0.95").stdout
+      .contains("alias")
   })
 }
 
@@ -155,5 +186,6 @@ test "a search that can't be made is refused" with scenarios {
     expect is_usage_error("find star.csv --min-period 2 --max-period 2", "has to be above")
     expect is_usage_error("find star.csv --min-period 0", "must be above zero")
     expect is_usage_error("find star.csv --top 0", "must be at least 1")
+    expect is_usage_error("find star.csv --min-rhythm 1.5", "must be above 0 and at most 1")
   })
 }

@@ -1,13 +1,16 @@
 // Lays out the results for a person to read.
 import printf
 import unicode
+import ./aliases { Alias }
 import ./candidates { Candidate }
 import ./grid { Grid }
 import ./periodogram { Series }
 
-pub data Report { series: Series, trials: Grid, candidates: List<Candidate> }
+pub data Report { series: Series, trials: Grid, candidates: List<Candidate>, aliases: List<Alias> }
 
-pub fn Report.text(self) -> Text { "{@summary()}\n{@ranking()}{@edge_note()}" }
+pub fn Report.text(self) -> Text {
+  "{@summary()}\n{@ranking()}\n{@alias_details()}{@edge_note()}"
+}
 
 fn Report.summary(self) -> Text {
   (shortest, longest) = (1.0 / @trials.last(), 1.0 / @trials.first)
@@ -27,11 +30,36 @@ fn Report.ranking(self) -> Text {
       rounded(candidate.frequency, 8),
       candidate.power.to_fixed(4),
       rounded(candidate.amplitude, 3),
-      if candidate.is_at_edge { "edge of range" } else { "" },
+      @flags(i),
     ])
   }
 
   unicode.format_table(rows, [:right, :left, :left, :left, :left, :left])
+}
+
+fn Report.flags(self, index: Int) -> Text {
+  var flags = List<Text>()
+  partners = aliases.partners(@aliases, index).map(partner => rank(partner))
+  if not partners.is_empty() { flags.push("possible alias of {partners.join(", ")}") }
+  if @candidates[index].is_at_edge { flags.push("edge of range") }
+  flags.join("; ")
+}
+
+fn Report.alias_details(self) -> Text {
+  if @aliases.is_empty() {
+    return "No two of these candidates are a strong rhythm of the observation times apart.\n"
+  }
+
+  var text = "Possible aliases (either one of a pair may be an echo of the observing schedule):\n"
+  for alias in @aliases.sorted_by(each => (each.first, each.second)) {
+    rhythm = alias.echo.rhythm
+    text.add("  {rank(alias.first)} and {rank(alias.second)} {alias.echo.relation.verb} about ")
+    text.add("{rounded(rhythm.frequency, 4)} cycles/day, ")
+    text.add("a {rounded(1.0 / rhythm.frequency, 4)}-day rhythm ")
+    text.add("of strength {rhythm.strength.to_fixed(2)}\n")
+  }
+
+  text
 }
 
 fn Report.edge_note(self) -> Text {

@@ -1,0 +1,98 @@
+// Finds the pairs of candidates that may be echoes of each other.
+import ./candidates { Candidate }
+import ./periodogram { Series }
+import ./schedule { Rhythm }
+
+// The strength from which a rhythm counts as strong.
+pub type Threshold = F64 where 0.0 < it <= 1.0, "must be above 0 and at most 1"
+
+// A rhythm r echoes a frequency f at f + r and f - r. A wave at a negative frequency looks like
+// one at the positive frequency, so if r is above f, the second echo is a mirror image at r - f.
+pub table Relation | verb: Str {
+  difference       | "differ by"
+  sum              | "add up to"
+}
+
+pub data Echo { relation: Relation, rhythm: Rhythm }
+
+// `first` and `second` are positions in the list of candidates.
+pub data Alias { first: Size, second: Size, echo: Echo }
+
+pub fn find(series: Series, found: [Candidate], threshold: Threshold) -> List<Alias> {
+  // No pair that's a strong rhythm apart is missed.
+  claim every j in 0..found.size {
+    every i in 0..j {
+      if are_linked(series, found[i], found[j], threshold) { has_pair(result, i, j) }
+    }
+  }
+
+  // No pair is flagged without such a rhythm.
+  claim every alias in result {
+    alias.first < alias.second < found.size
+      and are_linked(series, found[alias.first], found[alias.second], threshold)
+  }
+
+  var aliases = List<Alias>()
+  for second in 0..found.size {
+    invariant every j in 0..second {
+      every i in 0..j {
+        if are_linked(series, found[i], found[j], threshold) { has_pair(aliases, i, j) }
+      }
+    }
+
+    for first in 0..second {
+      invariant every j in 0..=second {
+        every i in 0..(if j == second { first } else { j }) {
+          if are_linked(series, found[i], found[j], threshold) { has_pair(aliases, i, j) }
+        }
+      }
+
+      if echo_between(series, found[first], found[second], threshold) is some(echo) {
+        aliases.push(Alias { first, second, echo })
+      }
+    }
+  }
+
+  aliases
+}
+
+fn echo_between(series: Series, a: Candidate, b: Candidate, threshold: Threshold) -> Echo? {
+  claim (result is not none) == are_linked(series, a, b, threshold)
+
+  if strong_rhythm(series, (a.frequency - b.frequency).abs(), threshold) is some(rhythm) {
+    return Echo { relation: :difference, rhythm }
+  }
+
+  Echo { relation: :sum, rhythm: try strong_rhythm(series, a.frequency + b.frequency, threshold) }
+}
+
+fn strong_rhythm(series: Series, frequency: F64, threshold: Threshold) -> Rhythm? {
+  rhythm = try schedule.rhythm_near(series, frequency)
+  if rhythm.strength >= threshold { rhythm } else { none }
+}
+
+// Returns the positions of the candidates that this one may be an alias of.
+pub fn partners(aliases: [Alias], index: Int) -> List<Int> {
+  // A flag is on both candidates of a pair, so that even the best one isn't taken on trust.
+  claim every alias in aliases {
+    (if alias.first == index { result.has(alias.second) })
+      and (if alias.second == index { result.has(alias.first) })
+  }
+
+  aliases
+    .filter(alias => alias.first == index or alias.second == index)
+    .map(alias => if alias.first == index { Int(alias.second) } else { Int(alias.first) })
+}
+
+spec fn are_linked(series: Series, a: Candidate, b: Candidate, threshold: F64) -> Bool {
+  is_strong(schedule.rhythm_near(series, (a.frequency - b.frequency).abs()), threshold)
+    or is_strong(schedule.rhythm_near(series, a.frequency + b.frequency), threshold)
+}
+
+spec fn is_strong(rhythm: Rhythm?, threshold: F64) -> Bool {
+  rhythm is some(found) and found.strength >= threshold
+}
+
+spec fn has_pair(aliases: [Alias], first: Int, second: Int) -> Bool {
+  any alias in aliases { alias.first == first and alias.second == second }
+}

@@ -1,0 +1,62 @@
+import ./grid
+import ./samples { nightly_times, random_times, series_of, wave, with_noise }
+
+fn pairs(
+  times: [F64],
+  frequencies: [F64],
+  threshold: Threshold = 0.3,
+) -> List<(Int, Int, Relation)> {
+  found = frequencies.map(frequency => Candidate {
+    frequency,
+    power: 0.5,
+    amplitude: 1.0,
+    is_at_edge: false,
+  })
+
+  find(series_of(wave(times, period: 2.5)), found, threshold)
+    .map(alias => (Int(alias.first), Int(alias.second), alias.echo.relation))
+}
+
+test "candidates that are whole cycles a day apart are aliases on a nightly schedule" {
+  nightly = nightly_times(200, seed: 1)
+  expect pairs(nightly, [1.3, 0.55, 0.3, 2.3])
+    == [(0, 2, :difference), (0, 3, :difference), (2, 3, :difference)]
+  expect pairs(nightly, [0.3, 0.7]) == [(0, 1, :sum)]
+}
+
+test "the same candidates aren't aliases on a schedule with no rhythm" {
+  expect pairs(random_times(200, 200.0, 1), [1.3, 0.55, 0.3, 2.3, 0.7]).is_empty()
+}
+
+test "the rhythm comes from the times, and needn't be a day" {
+  weekly = List.filled_by(60, week => 7.0 * F64(week))
+  expect pairs(weekly, [0.05, 0.1, 0.05 + 1.0 / 7.0]) == [(0, 2, :difference)]
+}
+
+test "a higher threshold leaves out the weaker rhythms" {
+  expect pairs(nightly_times(200, seed: 1), [0.3, 1.3, 2.3], threshold: 0.8)
+    == [(0, 1, :difference), (1, 2, :difference)]
+}
+
+test "fewer than two candidates have no aliases" {
+  expect pairs(nightly_times(10, seed: 1), []).is_empty()
+  expect pairs(nightly_times(10, seed: 1), [1.0]).is_empty()
+}
+
+type Thousandths = Int where 150 <= it <= 350
+
+// The harm would be to trust an echo. This knows the star's real period, and not the rule.
+test "every loud false peak of a noisy star is flagged along with the true one" (
+  seed: u16,
+  thousandths: Thousandths,
+) {
+  frequency = F64(thousandths) / 1000.0
+  series = series_of(with_noise(wave(nightly_times(60, seed), 1.0 / frequency), seed))
+  found = candidates.find(series, grid.for_periods(0.6, 10.0, series.span), 3)
+  real = found.find_where(each => each.frequency.is_near(frequency, 0.005))
+    else panic("the star's own period is among the candidates")
+  flagged = partners(find(series, found, 0.3), real)
+  for i, other in found {
+    if i != real and other.power > 0.6 * found[real].power { expect flagged.has(i) }
+  }
+}
