@@ -1,4 +1,5 @@
 // Finds the periodogram's highest peaks, and ranks them.
+import parallel
 import ./grid { Grid }
 import ./periodogram { Series }
 
@@ -30,8 +31,8 @@ pub fn find(series: Series, trials: Grid, count: Count) -> List<Candidate> {
   claim result.size <= count
   claim every i in 1..result.size { result[i - 1].power >= result[i].power }
 
-  powers = List.filled_by(trials.size, i => series.fit(trials.at(i)).power)
-  best_first(contenders(powers, count).map(i => refine(series, trials, i)), count)
+  peaks = contenders(series.powers(trials), count)
+  best_first(parallel.map(peaks, i => refine(series, trials, i)), count)
 }
 
 fn best_first(take peaks: List<Candidate>, count: Count) -> List<Candidate> {
@@ -66,8 +67,7 @@ fn refine(series: Series, trials: Grid, index: Int) -> Candidate {
   for _ in 0..zoom_rounds {
     zoom =
       grid.between(zoom.at(max(best - 1, 0)), zoom.at(min(best + 1, zoom.size - 1)), zoom_steps)
-    powers = List.filled_by(zoom.size, i => series.fit(zoom.at(i)).power)
-    best = powers.find_max_by(power => power) else panic("a grid has frequencies")
+    best = series.powers(zoom).find_max_by(power => power) else panic("a grid has frequencies")
     is_first = is_first and best == 0
     is_last = is_last and best == zoom.size - 1
   }

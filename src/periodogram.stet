@@ -1,8 +1,10 @@
 // The weighted Lomb-Scargle periodogram with a floating mean (Zechmeister and Kürster, 2009): at
 // each frequency, the weighted least-squares fit of a sine wave and a constant.
-import math { tau }
+import math
 import ./correction { Corrected }
+import ./grid { Grid }
 import ./light_curve { Uncertainty }
+import ./sums { Point, Sums }
 
 // A wave and a constant have three unknowns, so they fit any three times at every frequency.
 pub const min_distinct_times = 4
@@ -16,11 +18,9 @@ pub type Unusable = too_few_times | constant_brightness
 // half of the wave's range, in the units of the brightness.
 pub data Fit { power: F64, amplitude: F64 }
 
-// Times count from the most precise measurement. Its terms in the sums are then exactly 0, so it
-// can't round the others away, however much heavier it is. A residual is the distance from the
-// weighted mean, in units of the Series' `scale`.
-pub data Point { time: F64, weight: F64, residual: F64 }
-
+// The points' times count from the most precise measurement. Its terms in the sums are then exactly
+// 0, so it can't round the others away, however much heavier it is. Their residuals are distances
+// from the weighted mean, in units of `scale`.
 pub type Series {
   pub readonly points: List<Point>,
   pub readonly span: F64,  // the days from the first measurement to the last
@@ -98,44 +98,30 @@ pub fn Series.new(corrected: Corrected) -> Series {
   }
 }
 
-// Weighted sums over the points at one frequency, where c is the cosine of a point's phase less 1,
-// s is its sine, and r is its residual.
-data Sums {
-  c: F64 = 0.0,
-  s: F64 = 0.0,
-  cc: F64 = 0.0,
-  cs: F64 = 0.0,
-  ss: F64 = 0.0,
-  rc: F64 = 0.0,
-  rs: F64 = 0.0,
-}
-
 // The frequency is in cycles a day.
 pub fn Series.fit(self, frequency: F64) -> Fit {
-  var sums = Sums {}
-  for point in @points {
-    phase = tau * (frequency * point.time)
-    (c, s) = (phase.cos() - 1.0, phase.sin())
-    sums.c += point.weight * c
-    sums.s += point.weight * s
-    sums.cc += point.weight * c * c
-    sums.cs += point.weight * c * s
-    sums.ss += point.weight * s * s
-    sums.rc += point.weight * point.residual * c
-    sums.rs += point.weight * point.residual * s
-  }
+  @solve(sums.add_up(@points, Grid { first: frequency, step: 0.0, size: 1 }), 0)
+}
 
-  @solve(sums)
+// Returns the power at each frequency of the grid.
+pub fn Series.powers(self, trials: Grid) -> List<F64> {
+  var powers = List.filled(trials.size, 0.0)
+  powers.parallel_chunks(sums.block_size, (start, edit chunk) => {
+    block = sums.add_up(@points, Grid { ..trials, first: trials.at(start), size: chunk.size })
+    for i in 0..chunk.size { chunk[i] = @solve(block, i).power }
+  })
+
+  powers
 }
 
 // Turns the phase so that the cosine and the sine are uncorrelated, as Lomb's time offset does, and
 // fits each of them alone. On a regular schedule, one or both can be constant and explain nothing.
-fn Series.solve(self, sums: Sums) -> Fit {
-  (mean_c, mean_s) = (sums.c / @total_weight, sums.s / @total_weight)
-  cc = sums.cc / @total_weight - mean_c * mean_c
-  cs = sums.cs / @total_weight - mean_c * mean_s
-  ss = sums.ss / @total_weight - mean_s * mean_s
-  (rc, rs) = (sums.rc / @total_weight, sums.rs / @total_weight)
+fn Series.solve(self, block: Sums, index: Int) -> Fit {
+  (mean_c, mean_s) = (block.c[index] / @total_weight, block.s[index] / @total_weight)
+  cc = block.cc[index] / @total_weight - mean_c * mean_c
+  cs = block.cs[index] / @total_weight - mean_c * mean_s
+  ss = block.ss[index] / @total_weight - mean_s * mean_s
+  (rc, rs) = (block.rc[index] / @total_weight, block.rs[index] / @total_weight)
 
   turn = (2.0 * cs).atan2(cc - ss) / 2.0
   var explained = 0.0, squared_amplitude = 0.0

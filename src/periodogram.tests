@@ -16,6 +16,17 @@ test "the power is that of a plain least-squares fit" (seed: u16, extra: u8, tho
     .is_near(model_power(measurements, frequency), 1e-7)
 }
 
+test "a grid of several blocks gets the plain fit's power at every frequency" {
+  seed = each(0..3)
+  measurements = with_noise(wave(random_times(12, 3000.0, seed), period: 2.5), seed)
+  trials = Grid { first: 0.003, step: 0.0171, size: 2 * sums.block_size + each(0, 1, 77) }
+  powers = series_of(measurements).powers(trials)
+  expect powers.size == trials.size
+  for i, power in powers {
+    expect power.is_near(model_power(measurements, trials.at(i)), 1e-7)
+  }
+}
+
 test "halving an uncertainty counts as much as measuring four times" {
   others = wave(random_times(20, 30.0, 1), period: 2.5)
   once = Measurement { time: first_day + 3.0, brightness: 11.0, uncertainty: 0.1 }
@@ -44,6 +55,7 @@ test "one measurement that's far more precise doesn't round the others away" {
 test "on an exact schedule, only the part of a wave that can be seen is fitted" {
   series = series_of(wave(List.filled_by(30, day => first_day + F64(day)), period: 2.0))
   expect series.fit(each(1.0, 2.0, 20.0)) == Fit { power: 0.0, amplitude: 0.0 }
+  expect series.powers(Grid { first: 1.0, step: 1.0, size: 300 }).all(power => power == 0.0)
   expect series.fit(0.5).power.is_near(1.0, 1e-9)
   expect series.fit(0.5).amplitude.is_near(0.5 * 1.0.sin(), 1e-9)
 }
