@@ -9,6 +9,10 @@ pub type Count = Int where it >= 1, "must be at least 1"
 // peak that reaches this share of the last place's power could still take that place.
 const contender_share = 0.9
 
+// A peak has to top this many grid points on each side. One isn't enough, since on an exact
+// schedule the power drops at the single frequency where half of a wave can't be seen.
+const peak_reach = 2
+
 // Each zoom is 8 times finer than the last. Seven reach the last digit that the report shows.
 const zoom_rounds = 7
 const zoom_steps = 16
@@ -50,9 +54,9 @@ fn best_first(take peaks: List<Candidate>, count: Count) -> List<Candidate> {
 fn contenders(powers: [F64], count: Count) -> List<Int> {
   var peaks = List<Int>()
   for i, power in powers {
-    is_above_left = i == 0 or power > powers[i - 1]
-    is_above_right = i == powers.size - 1 or power >= powers[i + 1]
-    if is_above_left and is_above_right { peaks.push(i) }
+    before = powers[max(i - peak_reach, 0)..i]
+    after = powers[i + 1..min(i + 1 + peak_reach, powers.size)]
+    if before.all(other => other < power) and after.all(other => other <= power) { peaks.push(i) }
   }
 
   if peaks.size <= count { return peaks }

@@ -79,3 +79,15 @@ test "a period just outside the range shows at its edge, and one just inside doe
 test "a narrow range has fewer candidates than were asked for" {
   expect search(wave(random_times(40, 30.0, 1), period: 5.0), 4.9, 5.1, 5).size == 1
 }
+
+test "a peak is listed once, even where an exact schedule cuts a notch in its top" {
+  measurements = List.filled_by(21, day => Measurement {
+    time: first_day + F64(day),
+    brightness: F64(day % 2) * (1.0 + 0.05 * F64(day)),
+    uncertainty: 0.1,
+  })
+
+  found = search(measurements, 1.0, 4.0, 3)
+  expect found.size == 3 and found[0].frequency.is_near(0.5, 0.005)
+  expect found.count(each => each.frequency.is_near(0.5, 0.02)) == 1
+}
