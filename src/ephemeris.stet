@@ -8,6 +8,10 @@ pub type Coordinate = F64 where -2.0 <= it <= 2.0
 // This is far wider than any real table, and keeps the gap between two rows from overflowing.
 pub type Date = F64 where -1e9 <= it <= 1e9
 
+// A straight line across this many days strays from Earth's orbit by about 2 light-seconds, and
+// the error grows with the square of the gap.
+pub const max_accurate_gap = 10.0
+
 pub data Row { time: Date, x: Coordinate, y: Coordinate, z: Coordinate }
 
 pub type Ephemeris { pub readonly rows: List<Row> }
@@ -60,6 +64,18 @@ pub fn Ephemeris.rows_around(self, time: F64) -> (Row, Row)? {
   if not (@first_time() <= time <= @last_time()) { return none }
   next = max(@rows.partition_point(row => row.time < time), 1)
   (@rows[next - 1], @rows[next])
+}
+
+// Returns the most days between two rows that one of these times has to be interpolated across.
+pub fn Ephemeris.widest_gap(self, times: [F64]) -> F64 {
+  var widest = 0.0
+  for time in times {
+    if @rows_around(time) is some((before, after)) and before.time < time < after.time {
+      widest = max(widest, after.time - before.time)
+    }
+  }
+
+  widest
 }
 
 // Interpolates along a straight line. With a row for each day, that's within 0.02 light-seconds.

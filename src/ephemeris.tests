@@ -21,6 +21,13 @@ test "the table covers its first and last times, and nothing beyond" {
   expect earth.position_at(each(9.999999999, 20.000000001, -1e300, 1e300)) is none
 }
 
+test "only a gap that a time falls inside counts as its widest" {
+  earth = parse(uneven)
+  expect earth.widest_gap([13.0, 11.0]) == 8.0
+  expect earth.widest_gap([11.0, 20.0]) == 2.0
+  expect earth.widest_gap([]) == 0.0
+}
+
 test "daily rows follow a circular orbit to within 0.02 light-seconds" {
   var text = "jd,x,y,z\n"
   for day in 0..=40 {

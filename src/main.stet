@@ -68,9 +68,18 @@ fn read_corrected(files: [cli.File], geometry: Geometry?) -> Corrected {
     text = io.read_text(file.path())
     curve = light_curve.parse(text) catch e { fail refused(file, e.message) }
     corrected.add(curve, geometry) catch refusal { fail refused(file, explain_refusal(refusal)) }
+    if curve.frame is :earth and geometry is some(used) { warn_of_gaps(file, curve, used.earth) }
   }
 
   corrected
+}
+
+fn warn_of_gaps(file: cli.File, curve: light_curve.LightCurve, earth: ephemeris.Ephemeris) {
+  gap = earth.widest_gap(curve.measurements.map(each => each.time))
+  if gap <= ephemeris.max_accurate_gap { return }
+  message = "{file}: Earth's positions are up to {gap.to_fixed(1)} days apart at its times, "
+    + "so their corrections may be off by seconds or more"
+  Log.line("starperiod: warning: {system.unquoted_line(message)}")
 }
 
 fn explain_refusal(refusal: correction.Refusal) -> Text {

@@ -38,6 +38,17 @@ test "each file is corrected or left alone, by its own mark" with scenarios {
   })
 }
 
+test "a wide gap in the table gets a warning, if it's used" with scenarios {
+  with_tool(() => {
+    write_file("gap.csv", "jd,brightness,uncertainty\n150,7,0.1\n")
+    outcome = run_command("correct gap.csv {geometry}")
+    expect outcome.exit_code == 0 and outcome.stdout.lines().size == 2
+    expect outcome.stderr
+      == "starperiod: warning: gap.csv: Earth's positions are up to 90.0 days apart at its times, "
+        + "so their corrections may be off by seconds or more\n"
+  })
+}
+
 test "times that can't be corrected are refused, and nothing is printed" with scenarios {
   with_tool(() => {
     write_file("late.csv", "jd,brightness,uncertainty\n150,7,0.1\n190.5,7,0.1\n")
