@@ -18,9 +18,24 @@ expect_text() {
   grep -qF -- "$2" "$1" || { echo "expected '$2' in $1, but got: $(cat "$1")"; exit 1; }
 }
 
-printf 'bjd,brightness,uncertainty\n1,7,0.1\n' > star.csv
-expect_exit 0 "$PROGRAM" correct star.csv
-diff star.csv out
+cp "$(dirname "$0")"/../examples/*.csv .
+star='--earth earth.csv --ra 19:25:27.9 --dec +42:47:04'
+
+# The README's examples: the star's real period comes first, and is flagged along with its echoes.
+expect_exit 0 "$PROGRAM" find nights.csv archive.csv $star --top 3
+grep -q '#1  0\.566[78].*possible alias of #2, #3' out
+mv out report
+
+expect_exit 0 "$PROGRAM" correct nights.csv $star
+mv out corrected.csv
+expect_exit 0 "$PROGRAM" correct corrected.csv $star
+diff corrected.csv out
+expect_exit 0 "$PROGRAM" find corrected.csv archive.csv --top 3
+diff report out
+
+sed 's/^bjd/jd/' archive.csv > unmarked.csv
+expect_exit 1 "$PROGRAM" find unmarked.csv $star
+expect_text err 'outside the table'
 
 expect_exit 2 "$PROGRAM" correct missing
 expect_text err 'no such file or folder'

@@ -1,0 +1,41 @@
+#!/bin/sh
+# Runs the built program, $PROGRAM, on a large campaign and on the finest grid that it allows.
+set -eu
+
+# Prints $1 uncorrected measurements from $2 nights, of a star with a period of $3 days. The star
+# lies along the x axis, in the plane of the circular orbit below.
+observe() {
+  awk -v count="$1" -v nights="$2" -v period="$3" 'BEGIN {
+    srand(1); tau = 6.283185307179586
+    print "jd,brightness,uncertainty"
+    for (i = 0; i < count; i++) {
+      day = int(rand() * nights) + 0.3 * rand()
+      arrival = day + cos(tau * day / 365.25) * 499.004784 / 86400
+      printf "%.7f,%.4f,0.05\n", 2440000 + day, 9 + 0.4 * sin(tau * arrival / period)
+    }
+  }'
+}
+
+# Checks that the best candidate has the period $1, and fits perfectly.
+expect_best() {
+  awk -v period="$1" '
+    $1 == "#1" && $2 != "and" { found = ($2 / period - 1) ^ 2 < 1e-14 && $4 == "1.0000" }
+    END { exit !found }
+  ' report || { cat report; exit 1; }
+}
+
+awk 'BEGIN {
+  print "jd,x,y,z"
+  for (day = 0; day <= 36500; day++) {
+    angle = 6.283185307179586 * day / 365.25
+    printf "%d,%.9f,%.9f,0\n", 2440000 + day, cos(angle), sin(angle)
+  }
+}' > earth.csv
+
+observe 5000 3650 0.0612345 > decade.csv
+"$PROGRAM" find decade.csv --earth earth.csv --ra 0 --dec 0 > report
+expect_best 0.0612345
+
+observe 40 36500 0.0123456 > century.csv
+"$PROGRAM" find century.csv --earth earth.csv --ra 0 --dec 0 --min-period 0.00731 > report
+expect_best 0.0123456
