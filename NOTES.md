@@ -20,3 +20,24 @@
 5. Two candidates that differ in frequency by a strong rhythm of my schedule are both flagged as
    possible aliases.
 6. None of my measurements is dropped in silence. A row that can't be used stops the run.
+
+## Other rules that a user would notice
+- A file with both `jd` and `bjd` counts as corrected, and its `bjd` is used. A file with only
+  heliocentric times (`hjd`) is refused.
+- The table covers its first and last times. It needs two rows or more, and is refused if a coordinate
+  is beyond 2 au, which means that it's in another unit.
+- A time between two rows that are over 10 days apart is corrected, with a warning on standard error.
+- A brightness has to be within ±1e25, an uncertainty from 1e-25 to 1e25, and a time in the table
+  within ±1e9.
+- `correct` prints its files' rows in the order given, with only the three columns that it uses.
+- A search needs four different times, and a brightness that changes. The measurements may be in any
+  order, and may share a time.
+- A measurement's weight is 1 over the square of its uncertainty, and the mean is fitted along with
+  the wave.
+- The grid has ten frequencies for each 1/span, and each peak is then refined. The shortest period may
+  fit at most 5 million times in the span, which keeps the grid to 50 million frequencies.
+- Of candidates whose powers agree to six places, the longer period comes first.
+- If the power is still rising at an end of the range, that end is a candidate, and is flagged
+  "edge of range".
+- A rhythm is looked for within 0.5/span of a pair's difference or sum, and has to repeat within the
+  span. Its strength is that of the corrected times with or without their weights, whichever is more.
