@@ -34,12 +34,6 @@ pub fn find(series: Series, found: [Candidate], threshold: Threshold) -> List<Al
 
   var aliases = List<Alias>()
   for second in 0..found.size {
-    invariant every j in 0..second {
-      every i in 0..j {
-        if are_linked(series, found[i], found[j], threshold) { has_pair(aliases, i, j) }
-      }
-    }
-
     for first in 0..second {
       invariant every j in 0..=second {
         every i in 0..(if j == second { first } else { j }) {

@@ -50,8 +50,6 @@ pub proof fn uncertain_counts_for_less(precise: Uncertainty, uncertain: Uncertai
   require uncertain >= precise * 1.000001
 
   claim weight(uncertain) < weight(precise)
-
-  prove uncertain * uncertain >= precise * precise * 1.000001
 }
 
 pub fn Series.new(corrected: Corrected) -> Series {
