@@ -38,6 +38,22 @@ test "a row that can't be used is refused by its line number" {
   expect refusal(start + "2,7,\"0.1\n3,7,0.1") == "line 5: a quote isn't closed"
 }
 
+test "stray quotes can't hide a row inside a note" {
+  hidden = "a quote isn't closed before a line that looks like another row"
+  start = "jd,brightness,uncertainty,note\n1,7,0.1,haze\n"
+  expect refusal(start + "2,8,0.1,\"\n3,9,0.1,\"\n4,7,0.1,clear") == "line 3: {hidden}"
+  expect refusal(start + "2,8,0.1,\"moon\n3,9,0.1,\n# dawn\n4,7,0.1,seeing 2\"")
+    == "line 3: {hidden}"
+  expect refusal("note,jd,brightness,uncertainty\n\",1,7,0.1\n\",2,8,0.1") == "line 2: {hidden}"
+  expect refusal("jd,brightness,uncertainty,\"\n1,7,0.1,\"\n2,8,0.1,") == "line 1: {hidden}"
+}
+
+test "a note may run over several lines, and a row may be commented out" {
+  text = "\u{feff}# a,b,c,d\njd,brightness,uncertainty,note\n1,7,0.1,\"haze,\n\nthen moon, wind\"\n"
+    + "#2,8,0.1,bad\n3,9,0.1,\n"
+  expect parse(text) == parse("jd,brightness,uncertainty\n1,7,0.1\n3,9,0.1")
+}
+
 test "a header that can't be used is refused" {
   expect refusal("# nothing\n") == "there's no header row"
   expect refusal("jd,brightness") == "the header has no column named uncertainty"

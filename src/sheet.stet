@@ -10,8 +10,15 @@ pub type Row { pub readonly line: Int, cells: List<Text> }
 pub type Column { name: Text, index: Int }
 
 pub fn parse(text: Str) -> Sheet {
+  // Whatever its quotes do, a file has a row for each line that looks like one. The 1 is the
+  // header.
+  claim if succeeds {
+    text.lines().count(line => looks_like_row(line, result.names.size)) <= 1 + result.rows.size
+  }
+
   var rows = read_rows(text)
   if rows.is_empty() { fail Invalid { message: "there's no header row" } }
+  refuse_hidden_rows(text.lines(), rows, rows[0].cells.size)
   names = rows.remove(0).cells.map(name => name.lower_ascii())
   for row in rows {
     if row.cells.size != names.size {
@@ -34,6 +41,34 @@ fn read_rows(text: Str) -> List<Row> {
 
   if reader.end() is :invalid(kind) { fail invalid_line(reader.error_line(), "{kind.message()}") }
   rows
+}
+
+// A quoted cell may run over several lines. So two stray quotes, such as ditto marks in a column of
+// notes, are valid CSV that turns the rows between them into text.
+fn refuse_hidden_rows(lines: [Str], rows: [Row], width: Int) {
+  require rows.size > 0
+
+  claim if succeeds {
+    lines.count(line => looks_like_row(line, width)) <= rows.size
+  }
+
+  var start = 0
+  for i, row in rows {
+    invariant 0 <= start <= lines.size and (if i == rows.size { start == lines.size })
+    invariant lines[..start].count(line => looks_like_row(line, width)) <= i
+
+    end = if rows.get(i + 1) is some(next) { next.line - 1 } else { lines.size }
+    if lines[start..end].count(line => looks_like_row(line, width)) > 1 {
+      fail row.invalid("a quote isn't closed before a line that looks like another row")
+    }
+
+    start = end
+  }
+}
+
+// `width` is the number of cells in the header.
+fn looks_like_row(line: Str, width: Int) -> Bool {
+  not line.trim_prefix("\u{feff}").starts_with("#") and line.count(",") >= max(width - 1, 1)
 }
 
 fn invalid_line(line: Int, reason: Str) -> Invalid { Invalid { message: "line {line}: {reason}" } }
