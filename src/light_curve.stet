@@ -1,5 +1,5 @@
 // A file of brightness measurements.
-import ./sheet { Invalid }
+import ./sheet { Invalid, Sheet }
 
 // These ranges are far wider than any real data, and keep sums of squares from overflowing.
 pub type Brightness = F64 where -1e25 <= it <= 1e25
@@ -17,7 +17,14 @@ pub table Frame | column: Str {
 pub data LightCurve { frame: Frame, measurements: List<Measurement> }
 
 pub fn parse(text: Str) -> LightCurve {
-  file = sheet.parse(text)
+  claim if succeeds and sheet.parse(text) returns file { is_read_from(result, file) }
+
+  from_sheet(sheet.parse(text))
+}
+
+fn from_sheet(file: Sheet) -> LightCurve {
+  claim if succeeds { is_read_from(result, file) }
+
   frame = marked_frame(file)
   time = file.column(frame.column)
   brightness = file.column("brightness")
@@ -33,8 +40,20 @@ pub fn parse(text: Str) -> LightCurve {
   LightCurve { frame, measurements }
 }
 
+// Each row is one measurement, in order, with that row's own three numbers. The times count as
+// corrected just if there's a bjd column, and then they come from it.
+spec fn is_read_from(curve: LightCurve, file: Sheet) -> Bool {
+  (curve.frame is :barycenter) == file.has_column("bjd")
+    and curve.measurements.size == file.rows.size
+    and every i, each in curve.measurements {
+      file.holds(file.rows[i], if file.has_column("bjd") { "bjd" } else { "jd" }, each.time)
+        and file.holds(file.rows[i], "brightness", each.brightness)
+        and file.holds(file.rows[i], "uncertainty", each.uncertainty)
+    }
+}
+
 // A file that has both columns has been corrected, so its `jd` is only a record of what it was.
-fn marked_frame(file: sheet.Sheet) -> Frame {
+fn marked_frame(file: Sheet) -> Frame {
   if file.has_column(Frame.barycenter.column) { return :barycenter }
   if file.has_column(Frame.earth.column) { return :earth }
   fail Invalid {

@@ -1,3 +1,4 @@
+import random
 import tasks
 
 fn refusal(text: Str) -> Text {
@@ -68,4 +69,130 @@ test "a damaged file is read or refused, with no panic or hang" (position: u16, 
     limits: tasks.Limits { cpu: :total(1s), memory: 1 << 28 },
     () => refusal(input.utf8_lossy()).size,
   )
+}
+
+type Time = F64 where -1e9 <= it <= 1e9
+type Spelling = plain | padded | quoted
+type Filler = nothing | blank_line | comment | commented_row
+
+table Note | cell: Str {
+  empty    | ""
+  number   | "12.5"
+  commas   | "\"haze, moon, wind\""
+  inches   | "\"the 8\"\" scope\""
+  wrapped  | "\"haze\n\n# then clear\""
+}
+
+data DrawnRow {
+  time: Time,
+  brightness: Brightness,
+  uncertainty: Uncertainty,
+  spelling: Spelling,
+  note: Note,
+  filler: Filler,
+  is_repeated: Bool,
+}
+
+data Layout { frame: Frame, order: u8, has_crlf: Bool, has_last_newline: Bool }
+
+// A corrected file also keeps a jd column, whose number must not be taken for the time.
+fn Layout.columns(self) -> List<Text> {
+  var names: List<Text> = ["jd", "brightness", "uncertainty", "note"]
+  if @frame is :barycenter { names.push("bjd") }
+  var rng = random.new(@order)
+  rng.shuffle(edit names)
+  names
+}
+
+fn DrawnRow.cell(self, column: Str, frame: Frame) -> Text {
+  number = match column {
+    "note" => return @note.cell
+    "brightness" => @brightness
+    "uncertainty" => @uncertainty
+    "jd" if frame is :barycenter => @time - 1.0
+    else => @time
+  }
+
+  match @spelling {
+    :plain => "{number}"
+    :padded => "  {number} "
+    :quoted => "\"{number}\""
+  }
+}
+
+fn DrawnRow.text(self, layout: Layout) -> Text {
+  line = layout.columns().map(column => @cell(column, layout.frame)).join(",") + "\n"
+  filler = match @filler {
+    :nothing => ""
+    :blank_line => " \n"
+    :comment => "# the 8\" scope\n"
+    :commented_row => "#1,2,3,4,5\n"
+  }
+
+  filler + line.repeat(if @is_repeated { 2 } else { 1 })
+}
+
+fn Layout.file(self, body: Str) -> Text {
+  text = "{@columns().join(",")}\n{body}"
+  ended = if @has_last_newline { text[..] } else { text.trim_suffix("\n") }
+  ended.replace("\n", if @has_crlf { "\r\n" } else { "\n" })
+}
+
+fn body_of(rows: [DrawnRow], layout: Layout) -> Text { rows.map(row => row.text(layout)).join("") }
+
+test "each row becomes one measurement with its own numbers, however the file is laid out" (
+  rows: List<DrawnRow>,
+  layout: Layout,
+) {
+  measurements = rows.flat_map(row => List.filled(if row.is_repeated { 2 } else { 1 }, Measurement {
+    time: row.time,
+    brightness: row.brightness,
+    uncertainty: row.uncertainty,
+  }))
+
+  expect parse(layout.file(body_of(rows, layout)))
+    == LightCurve { frame: layout.frame, measurements }
+}
+
+table Flaw | cell: Str {
+  missing  | ""
+  word     | "n/a"
+  limit    | "<9.5"
+  infinite | "1e999"
+  comma    | "7,5"
+}
+
+type Spoiled = time | brightness | uncertainty
+
+test "one unusable row among any others stops the run, by its line number" (
+  before: List<DrawnRow>,
+  after: List<DrawnRow>,
+  layout: Layout,
+  flaw: Flaw,
+  spoiled: Spoiled,
+) {
+  name = if spoiled is :time { layout.frame.column } else { spoiled.name }
+  bad = layout.columns().map(column => if column == name { flaw.cell } else { "1" }).join(",")
+  start = body_of(before, layout)
+  expect refusal(layout.file("{start}{bad}\n{body_of(after, layout)}"))
+    .starts_with("line {start.count("\n") + 2}: ")
+}
+
+test "whatever quotes are in the notes, every row is read or the file is refused" (
+  quotes: List<Bool>,
+  layout: Layout,
+) {
+  var body = ""
+  for i, has_quote in quotes {
+    note = if has_quote { "\"" } else { "" }
+    cells = layout.columns().map(column => if column == "note" { "{note}" } else { "{i + 1}" })
+    body.add("{cells.join(",")}\n")
+  }
+
+  curve = parse(layout.file(body)) catch _ {
+    expect quotes.has(true)
+    return
+  }
+
+  expect curve.measurements.map(each => each.time) == List.filled_by(quotes.size, i => F64(i + 1))
 }

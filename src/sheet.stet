@@ -76,6 +76,9 @@ fn invalid_line(line: Int, reason: Str) -> Invalid { Invalid { message: "line {l
 pub fn Sheet.has_column(self, name: Str) -> Bool { @names.any(each => each == name) }
 
 pub fn Sheet.column(self, name: Str) -> Column {
+  claim succeeds == (@names.count(each => each == name) == 1)
+  claim if succeeds { @names.find_where(each => each == name) == some(result.index) }
+
   index = @names.find_where(each => each == name)
     else fail Invalid { message: "the header has no column named {name}" }
   if @names.count(each => each == name) > 1 {
@@ -86,8 +89,21 @@ pub fn Sheet.column(self, name: Str) -> Column {
 }
 
 pub fn Row.number(self, column: Column) -> F64 {
+  claim if succeeds { @holds(column.index, result) }
+
   cell = @cells[column.index]
   cell.to_float() else fail @invalid("{column.name} must be a number, but it's \"{cell}\"")
 }
 
 pub fn Row.invalid(self, reason: Str) -> Invalid { invalid_line(@line, reason) }
+
+// Whether the row has this number in the column with this name.
+pub spec fn Sheet.holds(self, row: Row, name: Str, number: F64) -> Bool {
+  @names.find_where(each => each == name) is some(index) and row.holds(index, number)
+}
+
+spec fn Row.holds(self, index: Int, number: F64) -> Bool {
+  @cells.get(index) is some(cell)
+    and cell.to_float() is some(written)
+    and identical(written, number)
+}
