@@ -63,6 +63,18 @@ fn read_geometry(options: Options) -> Geometry? {
 }
 
 fn read_corrected(files: [cli.File], geometry: Geometry?) -> Corrected {
+  // As many files are added as were named, and one that's refused stops the run.
+  claim if succeeds {
+    Corrected.add.calls.size == files.size and Corrected.add never failed
+  }
+
+  // What's added is the file that was just read, with the user's own table and star.
+  claim before Corrected.add(_, curve, used) {
+    last light_curve.parse(_) returned parsed
+      and identical(parsed, curve)
+      and identical(used, geometry)
+  }
+
   var corrected = Corrected.new()
   for file in files {
     text = io.read_text(file.path())

@@ -179,6 +179,37 @@ test "a fast star fits exactly only if each of its files is corrected once" with
   })
 }
 
+type Hundredths = Int where 30 <= it <= 60
+type Frames = List<light_curve.Frame> where 1 <= it.size <= 4
+
+// Each file is a season of one star. Earth runs along a straight line, so the time at which it saw
+// the light can be worked out exactly. It's up to 8 minutes from the barycenter's.
+test "a star's period comes out exactly, however its files are split and marked" (
+  frames: Frames,
+  hundredths: Hundredths,
+  seed: u16,
+) with scenarios {
+  with_tool(() => {
+    write_file("line.csv", "jd,x,y,z\n{first_day},0,-1,0\n{first_day + 10.0},0,1,0\n")
+    period = F64(hundredths) / 100.0
+    var names = ""
+    for i, frame in frames {
+      seen = random_times(8, 10.0, Int(seed) + i)
+      arrived = seen.map(time => time + ((time - first_day) / 5.0 - 1.0) * 499.004784 / 86_400.0)
+      star = wave(arrived, period, uncertainty: 0.1 * F64(i + 1))
+      as_seen = List.filled_by(8, row => Measurement { ..star[row], time: seen[row] })
+      write_curve("{i}.csv", frame.column, if frame is :earth { as_seen } else { star })
+      names.add("{i}.csv ")
+    }
+
+    options = "--earth line.csv --ra 90 --dec 0 --min-period 0.25 --max-period 0.7 --top 1"
+    lines = run_command("find {names}{options}").stdout.lines()
+    expect lines[0].starts_with("Measurements: {8 * frames.size} over ")
+    expect lines[4].words().get(1)?.to_float() is some(found) and found.is_near(period, 2e-8)
+    expect lines[4].words().get(3) == "1.0000"
+  })
+}
+
 test "a search that can't be made is refused" with scenarios {
   with_tool(() => {
     write_curve("star.csv", "bjd", wave([1.0, 2.0, 3.0, 5.0], period: 2.5))

@@ -3,7 +3,7 @@
 import math
 import ./correction { Corrected }
 import ./grid { Grid }
-import ./light_curve { Uncertainty }
+import ./light_curve { Brightness, Measurement, Uncertainty }
 import ./sums { Point, Sums }
 
 // A wave and a constant have three unknowns, so they fit any three times at every frequency.
@@ -25,6 +25,8 @@ pub type Series {
   pub readonly points: List<Point>,
   pub readonly span: F64,  // the days from the first measurement to the last
   pub readonly total_weight: F64,
+  origin: Measurement,  // the most precise one
+  mean: F64,            // how far the weighted mean is above the origin, in units of `scale`
   scale: F64,
   variance: F64,
   noise_floor: F64,
@@ -53,12 +55,18 @@ pub proof fn uncertain_counts_for_less(precise: Uncertainty, uncertain: Uncertai
 }
 
 pub fn Series.new(corrected: Corrected) -> Series {
-  // Every measurement takes part, with the weight of its own uncertainty.
+  // Every measurement takes part, with its own corrected time, brightness and weight.
   claim if succeeds {
-    result.points.size == corrected.measurements.size and every i, each in corrected.measurements {
-      identical(result.points[i].weight, weight(each.uncertainty))
-    }
+    result.points.size == corrected.measurements.size
+      and every i, each in corrected.measurements { result.stands_for(result.points[i], each) }
   }
+
+  // They're counted from one of themselves, on a finite scale that doesn't flip the brightness.
+  claim if succeeds {
+    any each in corrected.measurements { identical(each, result.origin) }
+  }
+
+  claim if succeeds { 0.0 < result.scale <= 1e26 }
 
   all = corrected.measurements
   var times = all.map(each => each.time)
@@ -67,11 +75,7 @@ pub fn Series.new(corrected: Corrected) -> Series {
   if times.size < min_distinct_times { fail Unusable.too_few_times }
 
   origin = all.min_by(each => each.uncertainty) else panic("there are measurements")
-  var scale = 0.0
-  for each in all {
-    scale = max(scale, (each.brightness - origin.brightness).abs())
-  }
-
+  scale = farthest_from(origin.brightness, all)
   if scale == 0.0 { fail Unusable.constant_brightness }
 
   weights = all.map(each => weight(each.uncertainty))
@@ -90,10 +94,31 @@ pub fn Series.new(corrected: Corrected) -> Series {
     points,
     span: times[times.size - 1] - times[0],
     total_weight,
+    origin,
+    mean,
     scale,
     variance: math.sum_of(points, point => point.weight * point.residual.powi(2)) / total_weight,
     noise_floor: min_wave_variance * other_weight / total_weight,
   }
+}
+
+fn farthest_from(level: Brightness, measurements: [Measurement]) -> F64 {
+  claim 0.0 <= result <= 1e26
+
+  var farthest = 0.0
+  for each in measurements {
+    invariant 0.0 <= farthest <= 1e26
+
+    farthest = max(farthest, (each.brightness - level).abs())
+  }
+
+  farthest
+}
+
+spec fn Series.stands_for(self, point: Point, measurement: Measurement) -> Bool {
+  identical(point.time, measurement.time - @origin.time)
+    and identical(point.residual, (measurement.brightness - @origin.brightness) / @scale - @mean)
+    and identical(point.weight, weight(measurement.uncertainty))
 }
 
 // The frequency is in cycles a day.

@@ -1,4 +1,4 @@
-import ./light_curve { Brightness, Measurement }
+import random
 import ./samples { first_day, model_power, random_times, series_of, wave, with_noise }
 
 test "a pure wave has a power of 1 at its own frequency, and its own amplitude" {
@@ -25,6 +25,16 @@ test "a grid of several blocks gets the plain fit's power at every frequency" {
   for i, power in powers {
     expect power.is_near(model_power(measurements, trials.at(i)), 1e-7)
   }
+}
+
+test "the order of the measurements changes nothing" (seed: u16, thousandths: u16) {
+  measurements = with_noise(wave(random_times(12, 300.0, seed), period: 2.5), seed)
+  var shuffled = copy measurements, rng = random.new(seed)
+  rng.shuffle(edit shuffled)
+  (first, second) = (series_of(measurements), series_of(shuffled))
+  frequency = 0.003 + F64(thousandths) / 1000.0
+  expect first.span == second.span
+  expect first.fit(frequency).power.is_near(second.fit(frequency).power, 1e-9)
 }
 
 test "halving an uncertainty counts as much as measuring four times" {

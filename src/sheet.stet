@@ -77,7 +77,9 @@ pub fn Sheet.has_column(self, name: Str) -> Bool { @names.any(each => each == na
 
 pub fn Sheet.column(self, name: Str) -> Column {
   claim succeeds == (@names.count(each => each == name) == 1)
-  claim if succeeds { @names.find_where(each => each == name) == some(result.index) }
+  claim if succeeds {
+    @names.find_where(each => each == name) == some(result.index)
+  }
 
   index = @names.find_where(each => each == name)
     else fail Invalid { message: "the header has no column named {name}" }
