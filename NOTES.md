@@ -43,3 +43,4 @@
   "edge of range".
 - A rhythm is looked for within 0.5/span of a pair's difference or sum, and has to repeat within the
   span. Its strength is that of the corrected times with or without their weights, whichever is more.
+  It can be measured up to 0.005 too low, so `--min-rhythm 1` may miss even an exact schedule.

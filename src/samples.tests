@@ -28,6 +28,27 @@ pub fn nightly_times(nights: Size, seed: Int) -> List<F64> {
   List.filled_by(nights, night => first_day + F64(night) + 0.25 * rng.float())
 }
 
+// How an observer's times are bunched: into `nights` of the `days` that were clear, and within
+// `hours` of the same time on each of them.
+pub table Campaign | nights: Size | days: Size | hours: F64 {
+  two_nights       | 2            | 30         | 4.0
+  three_nights     | 3            | 40         | 2.5
+  a_few_glances    | 5            | 30         | 0.5
+  most_nights      | 20           | 25         | 6.0
+  same_hour        | 20           | 30         | 1.0
+  same_minutes     | 20           | 40         | 0.15
+  two_seasons      | 12           | 60         | 3.0
+}
+
+// Returns 20 times, which aren't in order.
+pub fn Campaign.times(self, seed: Int) -> List<F64> {
+  var rng = random.stream(seed, 2)
+  days = List.filled_by(@days, day => day)
+  clear = days.filter(day => self is not :two_seasons or day < 10 or day >= 50)
+  nights = rng.sample(clear, @nights)
+  List.filled_by(20, i => first_day + F64(nights[i % nights.size]) + @hours / 24.0 * rng.float())
+}
+
 // A wave of amplitude 0.5, with no noise.
 pub fn wave(times: [F64], period: F64, uncertainty: F64 = 0.1) -> List<Measurement> {
   times.map(time => Measurement {
@@ -61,4 +82,31 @@ pub fn model_power(measurements: [Measurement], frequency: F64) -> F64 {
 fn without(values: [F64], term: [F64]) -> List<F64> {
   share = math.dot(values, term) / math.dot(term, term)
   List.filled_by(values.size, i => values[i] - share * term[i])
+}
+
+// A rhythm's strength, from how well each two times agree in phase. The real code adds up the
+// phases themselves.
+pub fn model_strength(measurements: [Measurement], frequency: F64) -> F64 {
+  var plain = 0.0, weighted = 0.0, total_weight = 0.0
+  for a in measurements {
+    for b in measurements {
+      agreement = (tau * frequency * (a.time - b.time)).cos()
+      weight = (a.uncertainty * b.uncertainty).powi(-2)
+      plain += agreement
+      weighted += weight * agreement
+      total_weight += weight
+    }
+  }
+
+  max(plain / F64(measurements.size).powi(2), weighted / total_weight).sqrt()
+}
+
+// The strongest rhythm within half a peak of the frequency that repeats within the span, or none if
+// there's no such rhythm. This looks at it more closely than the real code does.
+pub fn model_strength_near(measurements: [Measurement], frequency: F64) -> F64? {
+  times = measurements.map(each => each.time)
+  span = (try times.max()) - (try times.min())
+  (low, high) = (max(frequency - 0.5 / span, 1.0 / span), frequency + 0.5 / span)
+  if high < low { return none }
+  List.filled_by(48, i => model_strength(measurements, low + (high - low) * F64(i) / 47.0)).max()
 }

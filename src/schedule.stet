@@ -7,22 +7,24 @@ import ./periodogram { Series }
 pub data Rhythm { frequency: F64, strength: F64 }
 
 // Noise and neighboring peaks shift a candidate a little, so a rhythm is looked for up to half a
-// peak's width to each side, in steps that are fine enough to lose under 0.5% of its strength.
-const steps_per_peak = 20
+// peak's width to each side, in steps that are fine enough to lose under 0.005 of its strength.
+const steps_per_side = 10
 
 // Returns the strongest rhythm near the frequency, or none if that's too slow for any. Anything
 // slower than one cycle over the whole span never repeats, so it isn't a rhythm.
 pub fn rhythm_near(series: Series, frequency: F64) -> Rhythm? {
-  peak_width = 1.0 / series.span
-  var nearby = List<Rhythm>()
-  for step in -steps_per_peak / 2..=steps_per_peak / 2 {
-    trial = frequency + peak_width * F64(step) / F64(steps_per_peak)
-    if trial >= peak_width {
-      nearby.push(Rhythm { frequency: trial, strength: strength(series, trial) })
-    }
-  }
+  slowest = 1.0 / series.span
+  if not (shifted(series, frequency, steps_per_side) >= slowest) { return none }
+  nearby = List.filled_by(2 * steps_per_side + 1, i => {
+    trial = max(shifted(series, frequency, i - steps_per_side), slowest)
+    Rhythm { frequency: trial, strength: strength(series, trial) }
+  })
 
   nearby.max_by(rhythm => rhythm.strength)
+}
+
+fn shifted(series: Series, frequency: F64, steps: Int) -> F64 {
+  frequency + 1.0 / series.span * F64(steps) / F64(2 * steps_per_side)
 }
 
 // A rhythm counts if it's in the times as they are, and also if it's only among the precise

@@ -1,4 +1,7 @@
-import ./samples { nightly_times, random_times, series_of, wave }
+import ./samples {
+  Campaign, model_strength, model_strength_near, nightly_times, random_times, series_of, wave,
+  with_noise,
+}
 
 fn strength_near(series: Series, frequency: F64) -> F64 {
   rhythm = rhythm_near(series, frequency) else panic("it's fast enough to be a rhythm")
@@ -32,4 +35,35 @@ test "a rhythm is found whether it's in the precise measurements or in the many"
   common_rhythm = wave(nightly_times(300, seed: 1), period: 2.5)
     + wave(random_times(60, 300.0, 2), period: 2.5, uncertainty: 0.001)
   expect strength_near(series_of(common_rhythm), 1.0) > 0.6
+}
+
+test "a rhythm that only just repeats within the span is measured in full" {
+  measurements = with_noise(wave(Campaign.same_minutes.times(0), period: 2.5), 0)
+  series = series_of(measurements)
+  expect strength_near(series, 0.674 / series.span)
+    .is_near(model_strength(measurements, 1.0 / series.span), 1e-9)
+}
+
+type Cycles = Int where 0 <= it <= 3
+
+// The frequency is within three peaks of a whole number of cycles a day, where the rhythms are.
+test "a rhythm is as strong as a plain model says, and none nearby is stronger" (
+  campaign: Campaign,
+  seed: u16,
+  cycles: Cycles,
+  offset: i8,
+) {
+  measurements = with_noise(wave(campaign.times(seed), period: 2.5), seed)
+  series = series_of(measurements)
+  frequency = (F64(cycles) + (F64(offset) + 0.3) / 42.0 / series.span).abs()
+  strongest = model_strength_near(measurements, frequency)
+  rhythm = rhythm_near(series, frequency) else {
+    expect strongest is none
+    return
+  }
+
+  expect rhythm.frequency.is_near(frequency, 0.500001 / series.span)
+  expect rhythm.frequency >= 1.0 / series.span
+  expect rhythm.strength.is_near(model_strength(measurements, rhythm.frequency), 1e-7)
+  expect strongest is some(expected) and rhythm.strength.is_near(expected, 0.005)
 }
