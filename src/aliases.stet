@@ -32,12 +32,23 @@ pub fn find(series: Series, found: [Candidate], threshold: Threshold) -> List<Al
       and are_linked(series, found[alias.first], found[alias.second], threshold)
   }
 
+  // Whatever the search for rhythms does, a pair is flagged if the schedule's own window is strong
+  // at its difference or its sum.
+  claim every j in 0..found.size {
+    every i in 0..j {
+      if is_in_window(series, found[i], found[j], threshold) { has_pair(result, i, j) }
+    }
+  }
+
   var aliases = List<Alias>()
   for second in 0..found.size {
     for first in 0..second {
       invariant every j in 0..=second {
         every i in 0..(if j == second { first } else { j }) {
-          if are_linked(series, found[i], found[j], threshold) { has_pair(aliases, i, j) }
+          if are_linked(series, found[i], found[j], threshold)
+              or is_in_window(series, found[i], found[j], threshold) {
+            has_pair(aliases, i, j)
+          }
         }
       }
 
@@ -52,6 +63,7 @@ pub fn find(series: Series, found: [Candidate], threshold: Threshold) -> List<Al
 
 fn echo_between(series: Series, a: Candidate, b: Candidate, threshold: Threshold) -> Echo? {
   claim (result is not none) == are_linked(series, a, b, threshold)
+  claim if is_in_window(series, a, b, threshold) { result is not none }
 
   if strong_rhythm(series, (a.frequency - b.frequency).abs(), threshold) is some(rhythm) {
     return Echo { relation: :difference, rhythm }
@@ -73,6 +85,11 @@ pub fn partners(aliases: [Alias], index: Int) -> List<Int> {
       and (if alias.second == index { result.has(alias.first) })
   }
 
+  // A candidate is never flagged with one that it isn't paired with.
+  claim every other in result {
+    has_pair(aliases, index, other) or has_pair(aliases, other, index)
+  }
+
   aliases
     .filter(alias => alias.first == index or alias.second == index)
     .map(alias => if alias.first == index { Int(alias.second) } else { Int(alias.first) })
@@ -81,6 +98,15 @@ pub fn partners(aliases: [Alias], index: Int) -> List<Int> {
 spec fn are_linked(series: Series, a: Candidate, b: Candidate, threshold: F64) -> Bool {
   is_strong(schedule.rhythm_near(series, (a.frequency - b.frequency).abs()), threshold)
     or is_strong(schedule.rhythm_near(series, a.frequency + b.frequency), threshold)
+}
+
+spec fn is_in_window(series: Series, a: Candidate, b: Candidate, threshold: F64) -> Bool {
+  is_strong_at(series, (a.frequency - b.frequency).abs(), threshold)
+    or is_strong_at(series, a.frequency + b.frequency, threshold)
+}
+
+spec fn is_strong_at(series: Series, frequency: F64, threshold: F64) -> Bool {
+  schedule.is_fast_enough(series, frequency) and schedule.window(series, frequency) >= threshold
 }
 
 spec fn is_strong(rhythm: Rhythm?, threshold: F64) -> Bool {

@@ -1,6 +1,7 @@
 // Measures the rhythms in the observation times, by their spectral window.
 import math { tau }
 import ./periodogram { Series }
+import ./sums { Point }
 
 // The frequency is in cycles a day. The strength is 1 if every measurement was taken at the same
 // point of the cycle, and near 0 if they're spread evenly around it.
@@ -13,14 +14,35 @@ const steps_per_side = 10
 // Returns the strongest rhythm near the frequency, or none if that's too slow for any. Anything
 // slower than one cycle over the whole span never repeats, so it isn't a rhythm.
 pub fn rhythm_near(series: Series, frequency: F64) -> Rhythm? {
-  slowest = 1.0 / series.span
-  if not (shifted(series, frequency, steps_per_side) >= slowest) { return none }
-  nearby = List.filled_by(2 * steps_per_side + 1, i => {
-    trial = max(shifted(series, frequency, i - steps_per_side), slowest)
-    Rhythm { frequency: trial, strength: strength(series, trial) }
-  })
+  // A rhythm at the frequency itself is never missed, or reported as weaker than it is.
+  claim if is_fast_enough(series, frequency) {
+    result is some(rhythm) and is_at_least(rhythm.strength, window(series, frequency))
+  }
 
-  nearby.max_by(rhythm => rhythm.strength)
+  // A rhythm is never made up. It repeats within the span, and has the strength that's reported.
+  claim if result is some(rhythm) {
+    rhythm.frequency >= 1.0 / series.span
+      and identical(rhythm.strength, window(series, rhythm.frequency))
+  }
+
+  trials_near(series, frequency)
+    .map(trial => Rhythm { frequency: trial, strength: strength(series, trial) })
+    .max_by(rhythm => rhythm.strength)
+}
+
+fn trials_near(series: Series, frequency: F64) -> List<F64> {
+  claim every trial in result { trial >= 1.0 / series.span }
+  claim if is_fast_enough(series, frequency) {
+    any trial in result { identical(trial, frequency) }
+  }
+
+  slowest = 1.0 / series.span
+  steps =
+    List.filled_by(2 * steps_per_side + 1, i => shifted(series, frequency, i - steps_per_side))
+  prove if is_fast_enough(series, frequency) { identical(steps[steps_per_side], frequency) }
+  var trials = steps.filter(trial => trial >= slowest)
+  if 0 < trials.size < steps.size { trials.push(slowest) }
+  trials
 }
 
 fn shifted(series: Series, frequency: F64, steps: Int) -> F64 {
@@ -30,8 +52,16 @@ fn shifted(series: Series, frequency: F64, steps: Int) -> F64 {
 // A rhythm counts if it's in the times as they are, and also if it's only among the precise
 // measurements, since those are the ones that shape the periodogram.
 fn strength(series: Series, frequency: F64) -> F64 {
+  claim identical(result, window(series, frequency))
+
   var x = 0.0, y = 0.0, weighted_x = 0.0, weighted_y = 0.0
-  for point in series.points {
+  for at, point in series.points {
+    invariant identical((x, y), phase_sum(series.points[..at], frequency))
+    invariant identical(
+      (weighted_x, weighted_y),
+      weighted_phase_sum(series.points[..at], frequency),
+    )
+
     phase = tau * (frequency * point.time)
     (cosine, sine) = (phase.cos(), phase.sin())
     x += cosine
@@ -41,4 +71,37 @@ fn strength(series: Series, frequency: F64) -> F64 {
   }
 
   max(x.hypot(y) / F64(series.points.size), weighted_x.hypot(weighted_y) / series.total_weight)
+}
+
+// The spectral window: put each time on a circle by its phase, and see how far their mean is from
+// the center, with or without their weights.
+pub spec fn window(series: Series, frequency: F64) -> F64 {
+  (plain, weighted) =
+    (phase_sum(series.points, frequency), weighted_phase_sum(series.points, frequency))
+  max(
+    plain.0.hypot(plain.1) / F64(series.points.size),
+    weighted.0.hypot(weighted.1) / series.total_weight,
+  )
+}
+
+spec fn phase_sum(points: [Point], frequency: F64) -> (F64, F64) {
+  last = points.last() else return (0.0, 0.0)
+  (x, y) = phase_sum(points[..points.size - 1], frequency)
+  phase = tau * (frequency * last.time)
+  (x + phase.cos(), y + phase.sin())
+}
+
+spec fn weighted_phase_sum(points: [Point], frequency: F64) -> (F64, F64) {
+  last = points.last() else return (0.0, 0.0)
+  (x, y) = weighted_phase_sum(points[..points.size - 1], frequency)
+  phase = tau * (frequency * last.time)
+  (x + last.weight * phase.cos(), y + last.weight * phase.sin())
+}
+
+// This asks nothing if `floor` isn't a number.
+spec fn is_at_least(value: F64, floor: F64) -> Bool { floor.is_nan() or value >= floor }
+
+// The wave repeats within the span. The other limits only rule out infinities.
+pub spec fn is_fast_enough(series: Series, frequency: F64) -> Bool {
+  1e-50 <= 1.0 / series.span <= frequency <= 1e50
 }
