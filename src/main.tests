@@ -2,7 +2,10 @@
 import math { tau }
 import server/scenarios { CommandResult, run_command, write_file }
 import ./light_curve { Measurement }
-import ./samples { first_day, nightly_times, random_times, wave }
+import ./samples {
+  Campaign, first_day, model_power, model_strength_near, nightly_times, random_times, wave,
+  with_noise,
+}
 
 // On day 100, Earth is 1 au from the barycenter toward the star that `geometry` names.
 const geometry = "--earth earth.csv --ra 06:00:00 --dec -00:00:00"
@@ -150,6 +153,85 @@ test "the report flags both candidates of each pair of aliases" with scenarios {
 
     expect not run_command("find star.csv --min-period 0.7 --min-rhythm 0.95").stdout
       .contains("alias")
+  })
+}
+
+// A row of the printed ranking. `partners` has the ranks that it's flagged with, which count
+// from 1.
+data Listed { period: F64, frequency: F64, power: F64, partners: List<Int> }
+
+fn number_in(line: Str, position: Int) -> F64 {
+  line.words().get(position)?.to_float() else panic("the report has a number there")
+}
+
+fn read_ranking(report: Str) -> List<Listed> {
+  var listed = List<Listed>()
+  for line in report.lines()[4..] {
+    if line.is_empty() { break }
+    expect line.words().first() == "#{listed.size + 1}"
+    flagged = (line.cut_text("possible alias of ").1 else "").cut(';').0
+    listed.push(Listed {
+      period: number_in(line, 1),
+      frequency: number_in(line, 2),
+      power: number_in(line, 3),
+      partners: flagged.words()
+        .map(rank => rank.trim_chars(rank_marks).to_int() else panic("a rank")),
+    })
+  }
+
+  listed
+}
+
+const rank_marks = ascii_set("#,")
+
+type Top = Int where 2 <= it <= 5
+type Tenths = Int where 2 <= it <= 9
+
+test "the printed report flags just the pairs that a plain model finds a strong rhythm apart" (
+  campaign: Campaign,
+  seed: u16,
+  top: Top,
+  tenths: Tenths,
+) with scenarios {
+  with_tool(() => {
+    star = with_noise(wave(campaign.times(seed), period: 2.7), seed)
+    write_curve("star.csv", "bjd", star)
+    threshold = F64(tenths) / 10.0
+    options = "--min-period 0.6 --max-period 9 --top {top} --min-rhythm {threshold}"
+    report = run_command("find star.csv {options}").stdout
+    listed = read_ranking(report)
+    expect 1 <= listed.size <= top
+
+    for i, own in listed {
+      expect (own.period * own.frequency).is_near(1.0, 2e-7)
+      expect own.power.is_near(model_power(star, own.frequency), 1e-4)
+      var partners = List<Int>()
+      for j, other in listed {
+        if i == j { continue }
+        apart = model_strength_near(star, (own.frequency - other.frequency).abs()) else 0.0
+        mirrored = model_strength_near(star, own.frequency + other.frequency) else 0.0
+        is_flagged = own.partners.has(j + 1)
+        expect is_flagged == other.partners.has(i + 1)
+
+        // A strength is measured to within 0.005, so one that's closer than that may go either way.
+        if not max(apart, mirrored).is_near(threshold, 0.005) {
+          expect is_flagged == (max(apart, mirrored) > threshold)
+        }
+
+        if is_flagged { partners.push(j + 1) }
+        if is_flagged and i < j {
+          detail = report.lines().first_where(line => line.starts_with("  #{i + 1} and #{j + 1} "))
+            else panic("a flagged pair is explained")
+          strength = if detail.contains("differ by") { apart } else { mirrored }
+          expect number_in(detail, detail.words().count() - 1).is_near(strength, 0.01)
+          expect strength > threshold - 0.005
+        }
+      }
+
+      expect own.partners == partners
+    }
+
+    expect 2 * report.count("-day rhythm") == listed.sum(each => each.partners.size)
   })
 }
 
