@@ -38,6 +38,11 @@
   the wave.
 - The grid has ten frequencies for each 1/span, and each peak is then refined. The shortest period may
   fit at most 5 million times in the span, which keeps the grid to 50 million frequencies.
+- Where the times nearly hide a wave, as those of a few nights or of the same hour each night do, the
+  grid is made finer, since peaks there can be far narrower. Such a peak is ranked by its power like
+  any other, even if its amplitude is far more than the star was seen to vary.
+- Tops that are within 0.2/span of each other count as one peak, and the highest is listed. A bump
+  isn't listed if the power is higher within 0.2/span of it.
 - Of candidates whose powers agree to six places, the longer period comes first.
 - If the power is still rising at an end of the range, that end is a candidate, and is flagged
   "edge of range".

@@ -2,23 +2,25 @@
 import parallel
 import ./grid { Grid }
 import ./periodogram { Series }
+import ./zoom { Top }
 
 pub type Count = Int where it >= 1, "must be at least 1"
 
-// A peak's top can lie between two grid points, and be a few percent higher than both. So every
-// peak that reaches this share of the last place's power could still take that place.
+// A peak's top can lie between two grid points, and be higher than both. So every peak that
+// reaches this share of the last place's power could still take that place.
 const contender_share = 0.9
 
-// A peak has to top this many grid points on each side. One isn't enough, since on an exact
-// schedule the power drops at the single frequency where half of a wave can't be seen.
-const peak_reach = 2
+// A peak has to top this many steps of the grid on each side. So a bump on its flank isn't another,
+// and nor is the far side of the notch that an exact schedule cuts where it hides half of a wave.
+const peak_reach = 2.0
 
-// Each zoom is 8 times finer than the last. Seven reach the last digit that the report shows.
-const zoom_rounds = 7
-const zoom_steps = 16
+// A top is within two steps of its peak on the grid. So two peaks that are over this many steps
+// apart can't be merged, with each other or with the same third one.
+const sure_reach = 8
 
 // Powers are rounded to this many places, so that exact aliases tie whatever their rounding errors.
 const power_places = 6
+const power_unit = 1e-6
 
 // This rules out NaN, which has no rank.
 pub type Power = F64 where it >= 0.0
@@ -35,52 +37,63 @@ pub fn find(series: Series, trials: Grid, count: Count) -> List<Candidate> {
   claim result.size <= count
   claim every i in 1..result.size { result[i - 1].power >= result[i].power }
 
-  peaks = contenders(series.powers(trials), count)
-  best_first(parallel.map(peaks, i => refine(series, trials, i)), count)
+  peaks = parallel.map(contenders(series, trials, count), top => describe(series, top))
+  best_first(peaks, peak_reach * trials.step, count)
 }
 
-fn best_first(take peaks: List<Candidate>, count: Count) -> List<Candidate> {
-  claim result.size == min(count, old peaks.size)
+// Passes over a peak that's within `margin` cycles a day of a better one that's listed.
+fn best_first(take peaks: List<Candidate>, margin: F64, count: Count) -> List<Candidate> {
+  claim result.size <= count
   claim every i in 1..result.size { result[i - 1].power >= result[i].power }
 
   // The second sort is stable, so the first one settles its ties.
   peaks.sort_by(peak => peak.frequency)
   peaks.sort_by(peak => -peak.power)
-  peaks.truncate(count)
-  peaks
-}
-
-// Returns the positions of the peaks that may be among the highest `count` once they're refined.
-fn contenders(powers: [F64], count: Count) -> List<Int> {
-  var peaks = List<Int>()
-  for i, power in powers {
-    before = powers[max(i - peak_reach, 0)..i]
-    after = powers[i + 1..min(i + 1 + peak_reach, powers.size)]
-    if before.all(other => other < power) and after.all(other => other <= power) { peaks.push(i) }
+  var listed = List<Candidate>()
+  for peak in peaks {
+    if listed.size < count and not listed.any(other => is_same_peak(other, peak, margin)) {
+      listed.push(peak)
+    }
   }
 
-  if peaks.size <= count { return peaks }
-  peaks.sort_by(i => -powers[i])
-  last_place = powers[peaks[count - 1]]
-  peaks.filter(i => powers[i] >= contender_share * last_place)
+  listed
 }
 
-// Zooms in on the top of the peak at this position of the grid.
-fn refine(series: Series, trials: Grid, index: Int) -> Candidate {
-  var zoom = trials, best = index, is_first = index == 0, is_last = index == trials.size - 1
-  for _ in 0..zoom_rounds {
-    zoom =
-      grid.between(zoom.at(max(best - 1, 0)), zoom.at(min(best + 1, zoom.size - 1)), zoom_steps)
-    best = series.powers(zoom).find_max_by(power => power) else panic("a grid has frequencies")
-    is_first = is_first and best == 0
-    is_last = is_last and best == zoom.size - 1
+fn is_same_peak(a: Candidate, b: Candidate, margin: F64) -> Bool {
+  (a.frequency - b.frequency).abs() <= margin
+}
+
+// Returns the tops of the peaks that may be among the highest `count`, some of them more than once.
+fn contenders(series: Series, trials: Grid, count: Count) -> List<Top> {
+  sweep = series.sweep(trials)
+  min_power = contender_share * last_place(sweep.powers, count) - power_unit
+  zoom.tops(series, trials, sweep, min_power).filter(top => stands_out(top, trials, sweep.powers))
+}
+
+// Returns a power that `count` candidates are sure to reach, or 0 if there may not be so many.
+fn last_place(powers: [F64], count: Count) -> F64 {
+  var sure = List<Int>()
+  for i in 0..powers.size {
+    if grid.is_peak(powers, i, sure_reach) { sure.push(i) }
   }
 
-  fit = series.fit(zoom.at(best))
+  sure.sort_by(i => -powers[i])
+  if sure.size < count { 0.0 } else { powers[sure[count - 1]] }
+}
+
+fn stands_out(top: Top, trials: Grid, powers: [F64]) -> Bool {
+  position = trials.position_of(top.frequency)
+  first = (position - peak_reach).ceil().to_int_clamped(0, powers.size - 1)
+  last = (position + peak_reach).floor().to_int_clamped(0, powers.size - 1)
+  powers[first..last + 1].all(power => power <= top.power + power_unit)
+}
+
+fn describe(series: Series, top: Top) -> Candidate {
+  fit = series.fit(top.frequency)
   Candidate {
-    frequency: zoom.at(best),
+    frequency: top.frequency,
     power: fit.power.round_to(power_places),
     amplitude: fit.amplitude,
-    is_at_edge: is_first or is_last,
+    is_at_edge: top.is_at_edge,
   }
 }

@@ -1,5 +1,6 @@
-import ./light_curve { Measurement }
-import ./samples { first_day, model_power, random_times, series_of, wave, with_noise }
+import random
+import ./light_curve { Brightness, Measurement, Uncertainty }
+import ./samples { Campaign, first_day, model_power, random_times, series_of, wave, with_noise }
 
 fn search(
   measurements: [Measurement],
@@ -77,6 +78,7 @@ test "a period just outside the range shows at its edge, and one just inside doe
 }
 
 test "a narrow range has fewer candidates than were asked for" {
+  expect search(wave(random_times(40, 30.0, 1), period: 5.0), 7.0, 7.000000000000001, 5).size == 1
   expect search(wave(random_times(40, 30.0, 1), period: 5.0), 4.9, 5.1, 5).size == 1
 }
 
@@ -90,4 +92,124 @@ test "a peak is listed once, even where an exact schedule cuts a notch in its to
   found = search(measurements, 1.0, 4.0, 3)
   expect found.size == 3 and found[0].frequency.is_near(0.5, 0.005)
   expect found.count(each => each.frequency.is_near(0.5, 0.02)) == 1
+}
+
+type Halves = Int where 1 <= it <= 4
+
+// A frequency within two peaks of a whole or half number of cycles a day, which is where a nightly
+// schedule nearly hides a wave. Small offsets are drawn the most.
+fn awkward_frequency(campaign: Campaign, halves: Halves, offset: i8) -> F64 {
+  F64(halves) / 2.0 + 2.0 * (F64(offset) / 128.0).powi(3) / F64(campaign.days)
+}
+
+// The harm would be to miss the star's own period. This needs no model, so no peak is too narrow.
+test "a pure wave is fitted perfectly, however its times are bunched" (
+  campaign: Campaign,
+  seed: u16,
+  halves: Halves,
+  offset: i8,
+  is_awkward: Bool,
+) {
+  var rng = random.new(seed)
+  frequency = if is_awkward {
+    awkward_frequency(campaign, halves, offset)
+  } else {
+    0.1 + 2.0 * rng.float()
+  }
+
+  best = search(wave(campaign.times(seed), 1.0 / frequency), 0.45, 12.0, 1)[0]
+  expect best.power == 1.0
+}
+
+test "a wave of a day's period is found from three nights, where the grid steps over its peak" {
+  best = search(wave(Campaign.three_nights.times(1), period: 1.0), 0.45, 12.0, 1)[0]
+  expect best.power == 1.0 and best.frequency.is_near(1.0, 1e-5)
+}
+
+// Returns a frequency and its power by the plain model, for each sixteenth of the grid's step.
+fn fine_model(measurements: [Measurement], trials: Grid) -> List<(F64, F64)> {
+  List.filled_by(16 * (trials.size - 1) + 1, i => {
+    frequency = trials.first + trials.step * F64(i) / 16.0
+    (frequency, model_power(measurements, frequency))
+  })
+}
+
+fn expect_peaks_of_model(campaign: Campaign, seed: Int, halves: Halves) {
+  measurements = with_noise(wave(campaign.times(seed), period: 1.7), seed)
+  series = series_of(measurements)
+  (middle, reach) = (F64(halves) / 2.0, min(6.0 / series.span, 0.4))
+  trials = grid.for_periods(1.0 / (middle + reach), 1.0 / (middle - 0.9 * reach), series.span)
+  found = find(series, trials, 5)
+  for i, candidate in found {
+    expect candidate.power.is_near(model_power(measurements, candidate.frequency), 1e-5)
+    expect found[..i].all(other => not other.frequency.is_near(candidate.frequency, trials.step))
+    for side in [-0.001, 0.001] {
+      beside = (candidate.frequency + side * trials.step).clamp(trials.first, trials.last())
+      expect model_power(measurements, beside) <= candidate.power + 1e-5
+    }
+  }
+
+  model = fine_model(measurements, trials)
+  last_place = if found.size == 5 { found[4].power } else { 0.0 }
+  for i, (frequency, power) in model {
+    expect power <= found[0].power + 1e-5
+
+    // A bump on a flank needn't be listed, so a peak has to top two steps on each side.
+    if power > last_place + 1e-5
+        and model[max(i - 32, 0)..min(i + 33, model.size)].all(near => near.1 <= power) {
+      expect found.any(each => {
+        each.frequency.is_near(frequency, 3.0 * trials.step) and each.power >= power - 1e-5
+      })
+    }
+  }
+}
+
+test "on bunched times, each candidate is a peak of a plain model, and no higher peak is left out" (
+  campaign: Campaign,
+  seed: u16,
+  halves: Halves,
+) {
+  expect_peaks_of_model(campaign, seed, halves)
+}
+
+test "a narrow peak beside a dip is found, and isn't hidden by its neighbor" {
+  expect_peaks_of_model(:same_hour, seed: each(100, 401), halves: 4)
+  expect_peaks_of_model(:a_few_glances, seed: 154, halves: 2)
+  expect_peaks_of_model(:two_nights, seed: 403, halves: 2)
+}
+
+test "the higher top of a flat peak is found, though the grid only shows the other" {
+  expect_peaks_of_model(:a_few_glances, seed: 47, halves: 1)
+  expect_peaks_of_model(:a_few_glances, seed: 24, halves: 4)
+  expect_peaks_of_model(:two_seasons, seed: 48212, halves: 4)
+}
+
+test "a narrow peak has the same digits in a short list as in a long one" {
+  measurements = with_noise(wave(Campaign.same_minutes.times(5), period: 1.7), 5)
+  expect search(measurements, 0.9, 3.0, 3) == search(measurements, 0.9, 3.0, 100).first_items(3)
+}
+
+type Length = Int where 1 <= it <= 12
+
+test "a short list is the start of a longer one, and of the list of every peak" (
+  campaign: Campaign,
+  seed: u16,
+  length: Length,
+) {
+  measurements = with_noise(wave(campaign.times(seed), period: 1.7), seed)
+  every_peak = search(measurements, 0.9, 3.0, 1_000_000)
+  expect search(measurements, 0.9, 3.0, length) == every_peak.first_items(length)
+}
+
+test "there's a candidate that's as good as any point of the grid, however odd the data" (
+  rows: List<(u8, Brightness, Uncertainty)>,
+) {
+  measurements =
+    rows.map(row => Measurement { time: F64(row.0) / 8.0, brightness: row.1, uncertainty: row.2 })
+
+  series = series_of(measurements) catch _ { return }
+  trials = grid.for_periods(0.12, 40.0, series.span)
+  best = find(series, trials, 1)[0]
+  expect series.sweep(trials).powers.all(power => power <= best.power + 1e-4)
+  expect best.power <= 1.0001
 }

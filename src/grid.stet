@@ -15,12 +15,25 @@ pub data Grid { first: F64, step: F64, size: Size }
 
 pub fn Grid.at(self, index: Int) -> F64 { @first + @step * F64(index) }
 pub fn Grid.last(self) -> F64 { @at(@size - 1) }
+pub fn Grid.position_of(self, frequency: F64) -> F64 { (frequency - @first) / @step }
 
 // Returns a grid that includes both of its ends.
 pub fn between(low: F64, high: F64, steps: Size) -> Grid {
   require steps > 0
 
   Grid { first: low, step: (high - low) / F64(steps), size: steps + 1 }
+}
+
+// Of values that belong to a grid's points, returns those within `reach` steps of one point.
+pub fn around(values: [F64], index: Int, reach: Int) -> [F64] {
+  values[max(index - reach, 0)..min(index + reach + 1, values.size)]
+}
+
+// Whether a value tops those within `reach` steps of it. Of equal ones, only the first does.
+pub fn is_peak(values: [F64], index: Int, reach: Int) -> Bool {
+  own = values[index]
+  values[max(index - reach, 0)..index].all(other => other < own)
+    and around(values, index, reach).all(other => other <= own)
 }
 
 // Returns a grid that's fine enough for measurements that span this many days.

@@ -1,6 +1,7 @@
 // The weighted Lomb-Scargle periodogram with a floating mean (Zechmeister and Kürster, 2009): at
 // each frequency, the weighted least-squares fit of a sine wave and a constant.
 import math
+import parallel
 import ./correction { Corrected }
 import ./grid { Grid }
 import ./light_curve { Brightness, Measurement, Uncertainty }
@@ -12,11 +13,20 @@ pub const min_distinct_times = 4
 // A wave that varies less than this across the measurements can't be told from rounding errors.
 const min_wave_variance = 1e-10
 
+// A dip counts if the visibility is this many times higher within two steps of it. In a shallower
+// one, the power takes three steps or more to turn, so the grid can follow it.
+const min_dip_depth = 1.4
+
 pub type Unusable = too_few_times | constant_brightness
 
 // `power` is the share of the weighted variance that the wave explains, from 0 to 1. `amplitude` is
 // half of the wave's range, in the units of the brightness.
 pub data Fit { power: F64, amplitude: F64 }
+
+// `powers` has the power at each frequency of a grid. `dips` has the positions at which the times
+// nearly hide a wave, as when they all fall at one or two points of its cycle. The fit then rests
+// on small differences of phase, so a peak there can be far narrower than the grid's step.
+pub data Sweep { powers: List<F64>, dips: List<Int> }
 
 // The points' times count from the most precise measurement. Its terms in the sums are then exactly
 // 0, so it can't round the others away, however much heavier it is. Their residuals are distances
@@ -123,23 +133,46 @@ spec fn Series.stands_for(self, point: Point, measurement: Measurement) -> Bool 
 
 // The frequency is in cycles a day.
 pub fn Series.fit(self, frequency: F64) -> Fit {
-  @solve(sums.add_up(@points, Grid { first: frequency, step: 0.0, size: 1 }), 0)
+  @solve(sums.add_up(@points, Grid { first: frequency, step: 0.0, size: 1 }), 0).0
 }
 
-// Returns the power at each frequency of the grid.
-pub fn Series.powers(self, trials: Grid) -> List<F64> {
+pub fn Series.sweep(self, trials: Grid) -> Sweep {
   var powers = List.filled(trials.size, 0.0)
-  powers.parallel_chunks(sums.block_size, (start, edit chunk) => {
-    block = sums.add_up(@points, Grid { ..trials, first: trials.at(start), size: chunk.size })
-    for i in 0..chunk.size { chunk[i] = @solve(block, i).power }
+  var dips = List.filled(trials.size.ceil_div(sums.block_size), List<Int>())
+  parallel.each_index(dips.size, k => {
+    dips[k] = @sweep_block(trials, k * sums.block_size, edit powers.chunk_up_to(k, sums.block_size))
   })
 
-  powers
+  Sweep { powers, dips: dips.join([]) }
+}
+
+// Fills in the powers from the position `start` on, and returns the dips among them.
+fn Series.sweep_block(self, trials: Grid, start: Int, edit powers: [F64]) -> List<Int> {
+  block = sums.add_up(@points, Grid { ..trials, first: trials.at(start), size: powers.size })
+  var visibilities = [0.0; sums.block_size], dips = List<Int>()
+  for i in 0..powers.size {
+    (fit, visibility) = @solve(block, i)
+    (powers[i], visibilities[i]) = (fit.power, visibility)
+  }
+
+  for i in 0..powers.size {
+    if is_dip(visibilities[..powers.size], i) { dips.push(start + i) }
+  }
+
+  dips
+}
+
+// A slope down to either end counts too, since the bottom may lie just beyond it.
+fn is_dip(visibilities: [F64], index: Int) -> Bool {
+  own = visibilities[index]
+  grid.around(visibilities, index, 2).any(other => other > min_dip_depth * own)
+    and grid.around(visibilities, index, 1).all(other => other >= own)
 }
 
 // Turns the phase so that the cosine and the sine are uncorrelated, as Lomb's time offset does, and
 // fits each of them alone. On a regular schedule, one or both can be constant and explain nothing.
-fn Series.solve(self, block: Sums, index: Int) -> Fit {
+// Also returns the wave's visibility, which is the product of their variances.
+fn Series.solve(self, block: Sums, index: Int) -> (Fit, F64) {
   (mean_c, mean_s) = (block.c[index] / @total_weight, block.s[index] / @total_weight)
   cc = block.cc[index] / @total_weight - mean_c * mean_c
   cs = block.cs[index] / @total_weight - mean_c * mean_s
@@ -147,9 +180,10 @@ fn Series.solve(self, block: Sums, index: Int) -> Fit {
   (rc, rs) = (block.rc[index] / @total_weight, block.rs[index] / @total_weight)
 
   turn = (2.0 * cs).atan2(cc - ss) / 2.0
-  var explained = 0.0, squared_amplitude = 0.0
+  var explained = 0.0, squared_amplitude = 0.0, visibility = 1.0
   for (x, y) in [(turn.cos(), turn.sin()), (-turn.sin(), turn.cos())] {
     wave_variance = x * x * cc + 2.0 * x * y * cs + y * y * ss
+    visibility *= max(wave_variance, @noise_floor)
     if wave_variance <= @noise_floor { continue }
     covariance = x * rc + y * rs
     coefficient = covariance / wave_variance
@@ -157,5 +191,5 @@ fn Series.solve(self, block: Sums, index: Int) -> Fit {
     squared_amplitude += coefficient * coefficient
   }
 
-  Fit { power: explained / @variance, amplitude: @scale * squared_amplitude.sqrt() }
+  (Fit { power: explained / @variance, amplitude: @scale * squared_amplitude.sqrt() }, visibility)
 }

@@ -20,7 +20,7 @@ test "a grid of several blocks gets the plain fit's power at every frequency" {
   seed = each(0..3)
   measurements = with_noise(wave(random_times(12, 3000.0, seed), period: 2.5), seed)
   trials = Grid { first: 0.003, step: 0.0171, size: 2 * sums.block_size + each(0, 1, 77) }
-  powers = series_of(measurements).powers(trials)
+  powers = series_of(measurements).sweep(trials).powers
   expect powers.size == trials.size
   for i, power in powers {
     expect power.is_near(model_power(measurements, trials.at(i)), 1e-7)
@@ -65,7 +65,7 @@ test "one measurement that's far more precise doesn't round the others away" {
 test "on an exact schedule, only the part of a wave that can be seen is fitted" {
   series = series_of(wave(List.filled_by(30, day => first_day + F64(day)), period: 2.0))
   expect series.fit(each(1.0, 2.0, 20.0)) == Fit { power: 0.0, amplitude: 0.0 }
-  expect series.powers(Grid { first: 1.0, step: 1.0, size: 300 }).all(power => power == 0.0)
+  expect series.sweep(Grid { first: 1.0, step: 1.0, size: 300 }).powers.all(power => power == 0.0)
   expect series.fit(0.5).power.is_near(1.0, 1e-9)
   expect series.fit(0.5).amplitude.is_near(0.5 * 1.0.sin(), 1e-9)
 }
