@@ -1,5 +1,5 @@
 // A file of brightness measurements.
-import ./sheet { Invalid, Sheet }
+import ./sheet { Column, Invalid, Row, Sheet }
 
 // These ranges are far wider than any real data, and keep sums of squares from overflowing.
 pub type Brightness = F64 where -1e25 <= it <= 1e25
@@ -29,15 +29,32 @@ fn from_sheet(file: Sheet) -> LightCurve {
   time = file.column(frame.column)
   brightness = file.column("brightness")
   uncertainty = file.column("uncertainty")
-  measurements = file.rows.map(row => Measurement {
+  measurements = file.rows.map(row => read_row(row, time, brightness, uncertainty))
+
+  // This step keeps the proof quick.
+  prove every i, each in measurements {
+    file.rows[i].has(time, each.time)
+      and file.rows[i].has(brightness, each.brightness)
+      and file.rows[i].has(uncertainty, each.uncertainty)
+  }
+
+  LightCurve { frame, measurements }
+}
+
+fn read_row(row: Row, time: Column, brightness: Column, uncertainty: Column) -> Measurement {
+  claim if succeeds {
+    row.has(time, result.time)
+      and row.has(brightness, result.brightness)
+      and row.has(uncertainty, result.uncertainty)
+  }
+
+  Measurement {
     time: row.number(time),
     brightness: Brightness.of(row.number(brightness))
       else fail row.invalid("brightness must be from -1e25 to 1e25"),
     uncertainty: Uncertainty.of(row.number(uncertainty))
       else fail row.invalid("uncertainty must be above zero, from 1e-25 to 1e25"),
-  })
-
-  LightCurve { frame, measurements }
+  }
 }
 
 // Each row is one measurement, in order, with that row's own three numbers. The times count as

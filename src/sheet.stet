@@ -91,7 +91,7 @@ pub fn Sheet.column(self, name: Str) -> Column {
 }
 
 pub fn Row.number(self, column: Column) -> F64 {
-  claim if succeeds { @holds(column.index, result) }
+  claim if succeeds { @has(column, result) }
 
   cell = @cells[column.index]
   cell.to_float() else fail @invalid("{column.name} must be a number, but it's \"{cell}\"")
@@ -103,6 +103,8 @@ pub fn Row.invalid(self, reason: Str) -> Invalid { invalid_line(@line, reason) }
 pub spec fn Sheet.holds(self, row: Row, name: Str, number: F64) -> Bool {
   @names.find_where(each => each == name) is some(index) and row.holds(index, number)
 }
+
+pub spec fn Row.has(self, column: Column, number: F64) -> Bool { @holds(column.index, number) }
 
 spec fn Row.holds(self, index: Int, number: F64) -> Bool {
   @cells.get(index) is some(cell)
