@@ -37,6 +37,9 @@ pub fn find(series: Series, trials: Grid, count: Count) -> List<Candidate> {
   claim result.size <= count
   claim every i in 1..result.size { result[i - 1].power >= result[i].power }
 
+  // No peak is listed twice.
+  claim are_apart(result, peak_reach * trials.step)
+
   peaks = parallel.map(contenders(series, trials, count), top => describe(series, top))
   best_first(peaks, peak_reach * trials.step, count)
 }
@@ -46,11 +49,31 @@ fn best_first(take peaks: List<Candidate>, margin: F64, count: Count) -> List<Ca
   claim result.size <= count
   claim every i in 1..result.size { result[i - 1].power >= result[i].power }
 
+  // No peak is made up, or passed over for a lower one.
+  claim every candidate in result {
+    any peak in old peaks { identical(candidate, peak) }
+  }
+
+  claim every peak in old peaks { is_accounted_for(peak, result, margin, count) }
+  claim are_apart(result, margin)
+
   // The second sort is stable, so the first one settles its ties.
   peaks.sort_by(peak => peak.frequency)
   peaks.sort_by(peak => -peak.power)
   var listed = List<Candidate>()
-  for peak in peaks {
+  for at, peak in peaks {
+    invariant listed.size <= count and are_apart(listed, margin)
+    invariant every i in 1..listed.size { listed[i - 1].power >= listed[i].power }
+    invariant every each in listed {
+      any done in peaks[..at] { identical(each, done) }
+    }
+
+    invariant every each in listed {
+      every later in peaks[at..] { each.power >= later.power }
+    }
+
+    invariant every done in peaks[..at] { is_accounted_for(done, listed, margin, count) }
+
     if listed.size < count and not listed.any(other => is_same_peak(other, peak, margin)) {
       listed.push(peak)
     }
@@ -95,5 +118,22 @@ fn describe(series: Series, top: Top) -> Candidate {
     power: fit.power.round_to(power_places),
     amplitude: fit.amplitude,
     is_at_edge: top.is_at_edge,
+  }
+}
+
+// The peak is listed, or is beside a listed one that's as high, or is no higher than the last of a
+// full list.
+spec fn is_accounted_for(peak: Candidate, listed: [Candidate], margin: F64, count: Int) -> Bool {
+  (any each in listed {
+    identical(each, peak)
+      or (each.power >= peak.power and (each.frequency - peak.frequency).abs() <= margin)
+  }) or (listed.size == count and every each in listed { each.power >= peak.power })
+}
+
+spec fn are_apart(listed: [Candidate], margin: F64) -> Bool {
+  every j in 0..listed.size {
+    every i in 0..j {
+      not ((listed[i].frequency - listed[j].frequency).abs() <= margin)
+    }
   }
 }
