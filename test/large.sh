@@ -39,3 +39,15 @@ expect_best 0.0612345
 observe 40 36500 0.0123456 > century.csv
 "$PROGRAM" find century.csv --earth earth.csv --ra 0 --dec 0 --min-period 0.00731 > report
 expect_best 0.0123456
+
+# Three nights in ten years nearly hide a wave all over the grid, so it's made finer in many places.
+awk 'BEGIN {
+  srand(1); split("0 1400 3650", nights)
+  print "bjd,brightness,uncertainty"
+  for (i = 0; i < 900; i++) {
+    day = sprintf("%.7f", nights[i % 3 + 1] + 0.2 * rand())
+    printf "%.7f,%.9f,0.05\n", 2440000 + day, 9 + 0.4 * sin(6.283185307179586 * day / 0.0612345)
+  }
+}' > bunched.csv
+"$PROGRAM" find bunched.csv > report
+expect_best 0.0612345
