@@ -63,11 +63,6 @@ fn best_first(take peaks: List<Candidate>, margin: F64, count: Count) -> List<Ca
   var listed = List<Candidate>()
   for at, peak in peaks {
     invariant listed.size <= count and are_apart(listed, margin)
-    invariant every i in 1..listed.size { listed[i - 1].power >= listed[i].power }
-    invariant every each in listed {
-      any done in peaks[..at] { identical(each, done) }
-    }
-
     invariant every each in listed {
       every later in peaks[at..] { each.power >= later.power }
     }

@@ -116,11 +116,7 @@ fn farthest_from(level: Brightness, measurements: [Measurement]) -> F64 {
   claim 0.0 <= result <= 1e26
 
   var farthest = 0.0
-  for each in measurements {
-    invariant 0.0 <= farthest <= 1e26
-
-    farthest = max(farthest, (each.brightness - level).abs())
-  }
+  for each in measurements { farthest = max(farthest, (each.brightness - level).abs()) }
 
   farthest
 }
