@@ -150,11 +150,19 @@ fn expect_peaks_of_model(campaign: Campaign, seed: Int, halves: Halves) {
   }
 
   model = fine_model(measurements, trials)
+
+  // A bump on a higher peak's flank isn't listed.
+  for i in 0..model.size by 16 {
+    (frequency, power) = model[i]
+    flanked = found.filter(each => each.frequency.is_near(frequency, 1.99 * trials.step))
+    expect flanked.all(each => each.power >= power - 1e-5)
+  }
+
   last_place = if found.size == 5 { found[4].power } else { 0.0 }
   for i, (frequency, power) in model {
     expect power <= found[0].power + 1e-5
 
-    // A bump on a flank needn't be listed, so a peak has to top two steps on each side.
+    // A peak has to top two steps on each side.
     if power > last_place + 1e-5
         and model[max(i - 32, 0)..min(i + 33, model.size)].all(near => near.1 <= power) {
       expect found.any(each => {
