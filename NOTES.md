@@ -10,6 +10,9 @@
 - **Do mirror images count as aliases?** A nightly schedule echoes 0.3 cycles a day at 1.3, and just
   as loudly at 0.7. The spec names only the difference, but we flag a pair whose frequencies add up
   to a strong rhythm too.
+- **Is a row that begins with `#` always a comment?** We say yes, so that a measurement can be
+  commented out. But a row whose first cell is a label such as `#12`, or a spreadsheet's `#N/A`, is
+  then skipped with no warning too.
 
 ## Rules that must always hold
 1. Each of my timestamps is corrected exactly once: a file that's marked as corrected keeps its

@@ -58,24 +58,47 @@ Files are CSV with a header row. Lines that begin with `#`, and other columns, a
 
 Time scales such as UTC and TDB aren't converted, so use the same one in all the files.
 
-On four cores, 1,000 measurements over ten years take 0.2 seconds, and 100,000 take 23.
+On four cores, 1,000 measurements over ten years take 0.2 seconds, and 100,000 take 23. If they're
+bunched into a few nights, or there are only a few dozen, the grid has to be finer in many places,
+and a search can take up to three times as long as their number suggests.
 
 ## What's proved, and what's tested
-Proved:
-- Once a file has been read, its measurements are kept exactly as they are if it's marked as
-  corrected. Otherwise each time gets the interpolated offset toward the star added once. None is
-  lost, and those from earlier files aren't touched.
-- An uncorrected file is refused exactly when one of its times is outside the table, or has no table.
-  An interpolated position lies between the two rows around it, apart from rounding.
-- Every measurement gets a weight above zero. A larger uncertainty never gets a larger weight, and it
-  gets a smaller one if it's larger by a part in a million or more.
-- The candidates are in order of power.
-- Two candidates are paired as aliases exactly when the rhythm that's measured at the difference or
-  the sum of their frequencies is strong, and each of a pair is among the other's partners.
+The numbers are those of the rules in NOTES.md.
 
-Only tested:
-- Reading the files and their marks, the star's direction, the speed of light, how accurate the
-  interpolation is, and that correcting the output of `correct` changes nothing.
-- The periodogram's sums and its use of the weights, against a plain least-squares fit, and that the
-  candidates are its highest peaks.
-- Measuring a rhythm's strength, and printing the report.
+**Reading (6).** Proved: each row that the CSV reader returns becomes one measurement, in order, with
+the three numbers under that row's own columns, or else the file is refused. A file counts as
+corrected just if it has a `bjd` column. Whatever its quotes do, a file that's accepted has at least
+as many rows as it has lines that look like rows, which means that they have enough commas and don't
+begin with `#`. That last rule is checked on every call. Splitting lines into cells, reading a
+number's digits, and that a good file is accepted are only tested, on drawn files.
+
+**Correcting (1, 2).** Proved: a file's measurements are kept exactly as they are if it's marked as
+corrected. Otherwise each time gets the interpolated offset toward the star added once. None is lost,
+and those from earlier files aren't touched. An uncorrected file is refused exactly when one of its
+times is outside the table, or has no table. An interpolated position lies between the two rows
+around it, apart from rounding. As many files are added as were named, and one that's refused stops
+the run. Only tested: that those are the named files, reading the table and the star's direction, the
+speed of light, how accurate the interpolation is, and that correcting the output of `correct`
+changes nothing.
+
+**Weighing (1, 3).** Proved: the series that's searched has one point for each corrected measurement,
+with that measurement's own time, brightness and weight. All its times are shifted alike, and all its
+brightnesses are shifted and scaled alike. Every weight is above zero. A larger uncertainty never gets
+a larger weight, and it gets a smaller one if it's larger by a part in a million or more. The
+weighted mean, the periodogram's sums and their use of the weights are only tested, against a plain
+least-squares fit.
+
+**Ranking (4).** Proved: the candidates are in order of power, and no two are within two steps of the
+grid. Of the peaks that it's handed, the ranking makes none up, and leaves one out only if it's beside
+a listed one that's as high, or the list is full of ones that are as high. Finding those peaks and
+their powers is only tested, on scattered times and on times that are bunched into nights and
+seasons: the candidates are the highest peaks of a plain model, a pure wave is fitted perfectly, and
+a short list is the start of a longer one. The search samples the periodogram, so nothing rules out
+a peak between its samples.
+
+**Aliases (5).** Proved: two candidates are paired if the spectral window of the times is strong at the
+difference or the sum of their frequencies, so long as that repeats within the span. They're paired
+exactly when the rhythm that's measured near one of those is strong, and a measured strength is
+always the window's at the rhythm's frequency. A candidate's partners are just those that it's paired
+with. Only tested, against a plain model: that the measured rhythm is the strongest within half a
+peak, the span and the total weight that go into it, and the flags in the printed report.
