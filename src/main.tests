@@ -129,6 +129,25 @@ test "the report ranks the candidates, and marks one at the edge of the range" w
   })
 }
 
+// Five hours of a star that fades faster and faster. The longer the wave, the better it fits.
+fn fading_star() -> List<Measurement> {
+  List.filled_by(101, i => Measurement {
+    time: first_day + F64(i) / 500.0,
+    brightness: 8.0 + (F64(i) / 100.0).powi(2),
+    uncertainty: 0.01,
+  })
+}
+
+test "a star that only fades gets no period, however long --max-period is" with scenarios {
+  longest = each(1, 10, 100, 1_000_000_000)
+  with_tool(() => {
+    write_curve("star.csv", "bjd", fading_star())
+    expect run_command("find star.csv --max-period {longest}").stdout
+      .lines()[4]
+      .ends_with("edge of range")
+  })
+}
+
 test "the report flags both candidates of each pair of aliases" with scenarios {
   with_tool(() => {
     write_curve("star.csv", "bjd", wave(nightly_times(100, seed: 1), period: 4.0))
