@@ -77,6 +77,29 @@ test "a period just outside the range shows at its edge, and one just inside doe
   expect not search(measurements, 4.999, 20.0, 1)[0].is_at_edge
 }
 
+type Doublings = Int where 1 <= it <= 30
+
+// The harm would be to report a period that only the arithmetic made. A parabola is what a wave
+// becomes as its period grows, so beyond the span, each longer wave fits it better than the last.
+test "a slow drift has no peak beyond the span, and shows at the edge however far that is" (
+  campaign: Campaign,
+  seed: u16,
+  turning_day: i8,
+  doublings: Doublings,
+) {
+  var rng = random.new(seed)
+  series = series_of(campaign.times(seed).map(time => Measurement {
+    time,
+    brightness: (time - first_day - F64(turning_day)).powi(2),
+    uncertainty: 0.05 + 0.45 * rng.float(),
+  }))
+
+  shortest = 2.0 * series.span
+  trials = grid.for_periods(shortest, shortest * 2.0.powi(doublings), series.span)
+  found = find(series, trials, 5)
+  expect found.size == 1 and found[0].is_at_edge and found[0].frequency == trials.first
+}
+
 test "a narrow range has fewer candidates than were asked for" {
   expect search(wave(random_times(40, 30.0, 1), period: 5.0), 7.0, 7.000000000000001, 5).size == 1
   expect search(wave(random_times(40, 30.0, 1), period: 5.0), 4.9, 5.1, 5).size == 1
