@@ -48,7 +48,8 @@
   isn't listed if the power is higher within 0.2/span of it.
 - Of candidates whose powers agree to six places, the longer period comes first.
 - If the power is still rising at an end of the range, that end is a candidate, and is flagged
-  "edge of range".
+  "edge of range". So is an end that's within 0.2/span of a top, and within 1e-7 of its power.
+- A search stops at periods of 100 times the span, with a warning if `--max-period` asks for more.
 - A rhythm is looked for within 0.5/span of a pair's difference or sum, and has to repeat within the
   span. Its strength is that of the corrected times with or without their weights, whichever is more.
   It can be measured up to 0.005 too low, so `--min-rhythm 1` may miss even an exact schedule.

@@ -30,7 +30,7 @@ candidates that are listed are compared with each other.
 | Option of `find` | Default | |
 |-|-|-|
 | `--min-period DAYS` | 0.05 | the shortest period to try |
-| `--max-period DAYS` | the span of the measurements | the longest period to try |
+| `--max-period DAYS` | the span of the measurements | the longest period to try, up to 100 times the span |
 | `--top N` | 5 | how many candidates to list |
 | `--min-rhythm STRENGTH` | 0.3 | how strong a rhythm has to be to flag aliases |
 

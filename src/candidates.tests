@@ -80,24 +80,33 @@ test "a period just outside the range shows at its edge, and one just inside doe
 type Doublings = Int where 1 <= it <= 30
 
 // The harm would be to report a period that only the arithmetic made. A parabola is what a wave
-// becomes as its period grows, so beyond the span, each longer wave fits it better than the last.
-test "a slow drift has no peak beyond the span, and shows at the edge however far that is" (
+// becomes as its period grows, so the longest wave nearly always fits it best.
+test "a slow drift shows at the edge however far that is, and has only a plain model's peaks" (
   campaign: Campaign,
   seed: u16,
   turning_day: i8,
   doublings: Doublings,
 ) {
   var rng = random.new(seed)
-  series = series_of(campaign.times(seed).map(time => Measurement {
+  drift = campaign.times(seed).map(time => Measurement {
     time,
     brightness: (time - first_day - F64(turning_day)).powi(2),
     uncertainty: 0.05 + 0.45 * rng.float(),
-  }))
+  })
 
+  series = series_of(drift)
   shortest = 2.0 * series.span
   trials = grid.for_periods(shortest, shortest * 2.0.powi(doublings), series.span)
-  found = find(series, trials, 5)
-  expect found.size == 1 and found[0].is_at_edge and found[0].frequency == trials.first
+  (found, model) = (find(series, trials, 5), fine_model(drift, trials))
+  if model.all(point => point.1 <= model[0].1 + 1e-9) {
+    expect found[0].is_at_edge and found[0].frequency == trials.first
+  }
+
+  for candidate in found {
+    expect candidate.power.is_near(model_power(drift, candidate.frequency), 1e-6)
+    nearby = model.filter(point => point.0.is_near(candidate.frequency, trials.step))
+    expect nearby.all(point => point.1 <= candidate.power + 2e-6)
+  }
 }
 
 test "a narrow range has fewer candidates than were asked for" {

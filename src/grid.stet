@@ -7,6 +7,10 @@ const steps_per_peak = 10.0
 // period, and a grid of 50 million frequencies. Far more usually means a mistyped time.
 pub const max_cycles = 5_000_000
 
+// The longest period, in spans. Longer waves all look like the same parabola, so only rounding
+// errors would choose among them.
+pub const max_spans = 100
+
 pub type Period = F64 where it > 0.0, "must be above zero"
 
 pub type Unsearchable = no_periods | too_many_cycles
@@ -36,10 +40,14 @@ pub fn is_peak(values: [F64], index: Int, reach: Int) -> Bool {
     and around(values, index, reach).all(other => other <= own)
 }
 
-// Returns a grid that's fine enough for measurements that span this many days.
+pub fn longest_period(span: F64) -> F64 { F64(max_spans) * span }
+
+// Returns a grid that's fine enough for measurements that span this many days. It stops at
+// `longest_period`, if that's below `longest`.
 pub fn for_periods(shortest: F64, longest: F64, span: F64) -> Grid {
-  if longest <= shortest { fail Unsearchable.no_periods }
-  (low, high) = (1.0 / longest, 1.0 / shortest)
+  end = min(longest, longest_period(span))
+  if end <= shortest { fail Unsearchable.no_periods }
+  (low, high) = (1.0 / end, 1.0 / shortest)
   if high * span > F64(max_cycles) { fail Unsearchable.too_many_cycles }
   steps =
     ((high - low) * span * steps_per_peak).ceil().to_int() else panic("the cycles are limited")
@@ -49,6 +57,11 @@ pub fn for_periods(shortest: F64, longest: F64, span: F64) -> Grid {
 test "a grid runs from the longest period to the shortest, in ten steps for each peak" {
   expect for_periods(0.5, 4.0, span: 100.0) == Grid { first: 0.25, step: 0.001, size: 1751 }
   expect for_periods(2.0, 2.0001, span: 1.0).size == 2
+}
+
+test "a grid stops at a hundred times the span" {
+  expect for_periods(0.5, each(200.0, 201.0, 1e300), span: 2.0).first == 0.005
+  expect for_periods(200.0, 300.0, span: 2.0) fails :no_periods
 }
 
 test "a range that's empty or far too fine is refused" {

@@ -89,8 +89,13 @@ fn read_corrected(files: [cli.File], geometry: Geometry?) -> Corrected {
 fn warn_of_gaps(file: cli.File, curve: light_curve.LightCurve, earth: ephemeris.Ephemeris) {
   gap = earth.widest_gap(curve.measurements.map(each => each.time))
   if gap <= ephemeris.max_accurate_gap { return }
-  message = "{file}: Earth's positions are up to {gap.to_fixed(1)} days apart at its times, "
-    + "so their corrections may be off by seconds or more"
+  warn(
+    "{file}: Earth's positions are up to {gap.to_fixed(1)} days apart at its times, "
+      + "so their corrections may be off by seconds or more"
+  )
+}
+
+fn warn(message: Str) {
   Log.line("starperiod: warning: {system.unquoted_line(message)}")
 }
 
@@ -107,6 +112,10 @@ fn find_periods(corrected: Corrected, search: Search) -> Report {
   (shortest, longest) = (search.min_period, search.max_period else series.span)
   trials = grid.for_periods(shortest, longest, series.span) catch e {
     fail Refused { message: explain_unsearchable(e, shortest, series.span) }
+  }
+
+  if longest > grid.longest_period(series.span) {
+    warn("the search stops at {grid.max_spans} times the span, since longer periods all fit alike")
   }
 
   found = candidates.find(series, trials, search.top)

@@ -148,6 +148,18 @@ test "a star that only fades gets no period, however long --max-period is" with 
   })
 }
 
+test "a range that's cut short at a hundred times the span gets a warning" with scenarios {
+  with_tool(() => {
+    write_curve("star.csv", "bjd", fading_star())
+    expect run_command("find star.csv --max-period 19").stderr.is_empty()
+    outcome = run_command("find star.csv --max-period 21")
+    expect outcome.exit_code == 0 and outcome.stdout.contains("periods from 0.05 to 20 days")
+    expect outcome.stderr
+      == "starperiod: warning: the search stops at 100 times the span, "
+        + "since longer periods all fit alike\n"
+  })
+}
+
 test "the report flags both candidates of each pair of aliases" with scenarios {
   with_tool(() => {
     write_curve("star.csv", "bjd", wave(nightly_times(100, seed: 1), period: 4.0))

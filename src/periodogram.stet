@@ -129,7 +129,7 @@ spec fn Series.stands_for(self, point: Point, measurement: Measurement) -> Bool 
 
 // The frequency is in cycles a day.
 pub fn Series.fit(self, frequency: F64) -> Fit {
-  @solve(sums.add_up(@points, Grid { first: frequency, step: 0.0, size: 1 }), 0).0
+  @solve(sums.add_up(@points, Grid { first: frequency, step: 0.0, size: 1 }), 0, frequency).0
 }
 
 pub fn Series.sweep(self, trials: Grid) -> Sweep {
@@ -147,7 +147,7 @@ fn Series.sweep_block(self, trials: Grid, start: Int, edit powers: [F64]) -> Lis
   block = sums.add_up(@points, Grid { ..trials, first: trials.at(start), size: powers.size })
   var visibilities = [0.0; sums.block_size], dips = List<Int>()
   for i in 0..powers.size {
-    (fit, visibility) = @solve(block, i)
+    (fit, visibility) = @solve(block, i, trials.at(start + i))
     (powers[i], visibilities[i]) = (fit.power, visibility)
   }
 
@@ -168,19 +168,23 @@ fn is_dip(visibilities: [F64], index: Int) -> Bool {
 // Turns the phase so that the cosine and the sine are uncorrelated, as Lomb's time offset does, and
 // fits each of them alone. On a regular schedule, one or both can be constant and explain nothing.
 // Also returns the wave's visibility, which is the product of their variances.
-fn Series.solve(self, block: Sums, index: Int) -> (Fit, F64) {
+fn Series.solve(self, block: Sums, index: Int, frequency: F64) -> (Fit, F64) {
   (mean_c, mean_s) = (block.c[index] / @total_weight, block.s[index] / @total_weight)
   cc = block.cc[index] / @total_weight - mean_c * mean_c
   cs = block.cs[index] / @total_weight - mean_c * mean_s
   ss = block.ss[index] / @total_weight - mean_s * mean_s
   (rc, rs) = (block.rc[index] / @total_weight, block.rs[index] / @total_weight)
 
+  // Over less than a cycle, a wave's bend shrinks with the square of its frequency, whatever the
+  // schedule. A floor that stayed level would cut the bend off, and leave a false peak at the cut.
+  floor = @noise_floor * min(frequency * @span, 1.0).powi(4)
+
   turn = (2.0 * cs).atan2(cc - ss) / 2.0
   var explained = 0.0, squared_amplitude = 0.0, visibility = 1.0
   for (x, y) in [(turn.cos(), turn.sin()), (-turn.sin(), turn.cos())] {
     wave_variance = x * x * cc + 2.0 * x * y * cs + y * y * ss
-    visibility *= max(wave_variance, @noise_floor)
-    if wave_variance <= @noise_floor { continue }
+    visibility *= max(wave_variance, floor)
+    if wave_variance <= floor { continue }
     covariance = x * rc + y * rs
     coefficient = covariance / wave_variance
     explained += coefficient * covariance

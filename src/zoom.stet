@@ -10,6 +10,11 @@ const zoom_factor = 8
 // The power can turn quickly up to this many steps from the bottom of a dip.
 const dip_reach = 3
 
+// Where the power levels off toward an end of the range, rounding errors make tops beside that end.
+// One that's within this many steps of it has to be higher by this much to count as its own.
+const edge_reach = 2.0
+const min_rise_over_edge = 1e-7
+
 // `power` is the highest that was seen on the way up.
 pub data Top { frequency: F64, power: F64, is_at_edge: Bool }
 
@@ -20,6 +25,20 @@ data View { trials: Grid, has_first: Bool = true, has_last: Bool = true }
 // found twice. `sweep` is that of `trials`.
 pub fn tops(series: Series, trials: Grid, sweep: Sweep, min_power: F64) -> List<Top> {
   survey(series, View { trials }, sweep, min_power, zoom_rounds)
+    .map(top => edge_or(top, trials, sweep.powers))
+}
+
+// Returns an end of the range in place of a top that can't be told from it.
+fn edge_or(top: Top, trials: Grid, powers: [F64]) -> Top {
+  if top.is_at_edge { return top }
+  for end in [0, trials.size - 1] {
+    is_beside = (trials.position_of(top.frequency) - F64(end)).abs() <= edge_reach
+    if is_beside and top.power < powers[end] + min_rise_over_edge {
+      return Top { frequency: trials.at(end), power: powers[end], is_at_edge: true }
+    }
+  }
+
+  top
 }
 
 // Climbs the view's peaks, and zooms in on its dips until they're wide enough for steps to follow.
