@@ -77,6 +77,18 @@ test "a file that can't be used is refused by its name" with scenarios {
   })
 }
 
+test "a row whose first cell begins with # isn't skipped in silence" with scenarios {
+  with_tool(() => {
+    write_file("log.csv", "id,bjd,brightness,uncertainty\n#11,1,7,0.1\n#12,2,8,0.1\nb,3,9,0.1\n")
+    write_file("lookup.csv", "# a,b,c\nbjd,brightness,uncertainty\n# dusk\n#N/A,7,0.1\n4,8,0.1\n")
+    expect run_command("correct log.csv lookup.csv") == CommandResult {
+      stdout: "bjd,brightness,uncertainty\n3,9,0.1\n4,8,0.1\n",
+      stderr: "starperiod: warning: log.csv: skipped 2 rows beginning with #, first at line 2\n"
+        + "starperiod: warning: lookup.csv: skipped 1 row beginning with #, first at line 4\n",
+    }
+  })
+}
+
 fn is_usage_error(arguments: Str, message: Str) -> Bool {
   outcome = run_command(arguments)
   outcome.exit_code == 2 and outcome.stdout.is_empty() and outcome.stderr.contains(message)
