@@ -89,6 +89,40 @@ test "a row whose first cell begins with # isn't skipped in silence" with scenar
   })
 }
 
+// What a log's first cell may hold, some of which a CSV reader takes for more than text.
+table Label | cell: Str {
+  empty     | ""
+  word      | "V12"
+  numbered  | "#12"
+  no_value  | "#N/A"
+  indented  | " #12"
+  quoted    | "\"#12\""
+  semicolon | ";12"
+  ditto     | "\""
+}
+
+// The harm would be to lose a measurement unawares. This doesn't know which rows get skipped.
+test "whatever its label, each row is printed or counted in a warning, or the file is refused" (
+  labels: List<Label>,
+) with scenarios {
+  with_tool(() => {
+    rows = List.filled_by(labels.size, i => "{labels[i].cell},{i},7,0.1\n")
+    write_file("log.csv", "label,bjd,brightness,uncertainty\n" + rows.join(""))
+    outcome = run_command("correct log.csv")
+    if outcome.exit_code == 1 {
+      expect labels.has(:ditto) and outcome.stdout.is_empty()
+      return
+    }
+
+    missing = List.filled_by(labels.size, i => i).filter(i => not outcome.stdout.contains("\n{i},"))
+    expect outcome.exit_code == 0 and outcome.stderr.is_empty() == missing.is_empty()
+    if missing.first() is some(first) {
+      expect outcome.stderr.contains(" {missing.size} row")
+      expect outcome.stderr.ends_with(" line {first + 2}\n")
+    }
+  })
+}
+
 fn is_usage_error(arguments: Str, message: Str) -> Bool {
   outcome = run_command(arguments)
   outcome.exit_code == 2 and outcome.stdout.is_empty() and outcome.stderr.contains(message)
