@@ -11,8 +11,8 @@
   as loudly at 0.7. The spec names only the difference, but we flag a pair whose frequencies add up
   to a strong rhythm too.
 - **Is a row that begins with `#` always a comment?** We say yes, so that a measurement can be
-  commented out. But a row whose first cell is a label such as `#12`, or a spreadsheet's `#N/A`, is
-  then skipped with no warning too.
+  commented out. A row whose first cell is a label such as `#12`, or a spreadsheet's `#N/A`, is then
+  skipped too, so skipped measurements get a warning. The alternative is to refuse the file.
 
 ## Rules that must always hold
 1. Each of my timestamps is corrected exactly once: a file that's marked as corrected keeps its
@@ -22,7 +22,8 @@
 4. The candidates are the periods at which a sine wave fits my measurements best, best first.
 5. Two candidates that differ in frequency by a strong rhythm of my schedule are both flagged as
    possible aliases.
-6. None of my measurements is dropped in silence. A row that can't be used stops the run.
+6. None of my measurements is dropped in silence. A row that can't be used stops the run, and one
+   that begins with `#` is skipped with a warning.
 
 ## Other rules that a user would notice
 - A file with both `jd` and `bjd` counts as corrected, and its `bjd` is used. A file with only

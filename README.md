@@ -44,7 +44,8 @@ The exit code is 1 if the data is refused, 2 for a wrong option or a file that c
 if the output couldn't be written.
 
 ## Input
-Files are CSV with a header row. Lines that begin with `#`, and other columns, are ignored.
+Files are CSV with a header row. Lines that begin with `#`, and other columns, are ignored. You get
+a warning if such a line looks like a measurement, so put a label such as `"#12"` in quotes.
 
 - **Measurements** have the columns `jd`, `brightness` and `uncertainty`. If the times are already
   corrected, name their column `bjd` in place of `jd`. That name is the only mark, and such a file

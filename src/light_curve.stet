@@ -14,7 +14,8 @@ pub table Frame | column: Str {
   barycenter    | "bjd"
 }
 
-pub data LightCurve { frame: Frame, measurements: List<Measurement> }
+// `skipped_lines` has the numbers of the lines that were taken for comments, but look like rows.
+pub data LightCurve { frame: Frame, measurements: List<Measurement>, skipped_lines: List<Int> = [] }
 
 pub fn parse(text: Str) -> LightCurve {
   claim if succeeds and sheet.parse(text) returns file { is_read_from(result, file) }
@@ -38,7 +39,7 @@ fn from_sheet(file: Sheet) -> LightCurve {
       and file.rows[i].has(uncertainty, each.uncertainty)
   }
 
-  LightCurve { frame, measurements }
+  LightCurve { frame, measurements, skipped_lines: file.skipped_lines }
 }
 
 fn read_row(row: Row, time: Column, brightness: Column, uncertainty: Column) -> Measurement {

@@ -52,7 +52,8 @@ test "stray quotes can't hide a row inside a note" {
 test "a note may run over several lines, and a row may be commented out" {
   text = "\u{feff}# a,b,c,d\njd,brightness,uncertainty,note\n1,7,0.1,\"haze,\n\nthen moon, wind\"\n"
     + "#2,8,0.1,bad\n3,9,0.1,\n"
-  expect parse(text) == parse("jd,brightness,uncertainty\n1,7,0.1\n3,9,0.1")
+  expect parse(text)
+    == LightCurve { ..parse("jd,brightness,uncertainty\n1,7,0.1\n3,9,0.1"), skipped_lines: [6] }
 }
 
 test "a header that can't be used is refused" {
@@ -150,8 +151,12 @@ test "each row becomes one measurement with its own numbers, however the file is
     uncertainty: row.uncertainty,
   }))
 
+  skipped_lines = List
+    .filled_by(rows.size, i => i)
+    .filter(i => rows[i].filler is :commented_row)
+    .map(i => body_of(rows[..i], layout).count("\n") + 2)
   expect parse(layout.file(body_of(rows, layout)))
-    == LightCurve { frame: layout.frame, measurements }
+    == LightCurve { frame: layout.frame, measurements, skipped_lines }
 }
 
 table Flaw | cell: Str {

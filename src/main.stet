@@ -80,10 +80,18 @@ fn read_corrected(files: [cli.File], geometry: Geometry?) -> Corrected {
     text = io.read_text(file.path())
     curve = light_curve.parse(text) catch e { fail refused(file, e.message) }
     corrected.add(curve, geometry) catch refusal { fail refused(file, explain_refusal(refusal)) }
+    warn_of_skipped_rows(file, curve.skipped_lines)
     if curve.frame is :earth and geometry is some(used) { warn_of_gaps(file, curve, used.earth) }
   }
 
   corrected
+}
+
+fn warn_of_skipped_rows(file: cli.File, lines: [Int]) {
+  first = lines.first() else return
+  warn(
+    "{file}: skipped {lines.size.with_noun("row", "rows")} beginning with #, first at line {first}"
+  )
 }
 
 fn warn_of_gaps(file: cli.File, curve: light_curve.LightCurve, earth: ephemeris.Ephemeris) {

@@ -5,7 +5,13 @@ import csv
 // Says why a file can't be used, in words for the user.
 pub data Invalid { message: Text }
 
-pub type Sheet { names: List<Text>, pub readonly rows: List<Row> }
+// `skipped_lines` has the numbers of the comment lines below the header that look like rows.
+pub type Sheet {
+  names: List<Text>,
+  pub readonly rows: List<Row>,
+  pub readonly skipped_lines: List<Int>,
+}
+
 pub type Row { pub readonly line: Int, cells: List<Text> }
 pub type Column { name: Text, index: Int }
 
@@ -16,22 +22,31 @@ pub fn parse(text: Str) -> Sheet {
     text.lines().count(line => looks_like_row(line, result.names.size)) <= 1 + result.rows.size
   }
 
-  var rows = read_rows(text)
+  lines = text.lines()
+  var (rows, comments) = read_rows(lines)
   if rows.is_empty() { fail Invalid { message: "there's no header row" } }
-  refuse_hidden_rows(text.lines(), rows, rows[0].cells.size)
-  names = rows.remove(0).cells.map(name => name.lower_ascii())
+  refuse_hidden_rows(lines, rows, rows[0].cells.size)
+  header = rows.remove(0)
+  names = header.cells.map(name => name.lower_ascii())
   for row in rows {
     if row.cells.size != names.size {
       fail row.invalid("expected {names.size} cells, as in the header, but found {row.cells.size}")
     }
   }
 
-  Sheet { names, rows }
+  // A row that was commented out can't be told from one whose first cell is a label such as #12.
+  skipped_lines =
+    comments.filter(line => line > header.line and has_cells_of_row(lines[line - 1], names.size))
+
+  Sheet { names, rows, skipped_lines }
 }
 
-fn read_rows(text: Str) -> List<Row> {
-  var reader = csv.line_reader_with(csv.Options { comment: '#' }), rows = List<Row>()
-  for line in text.lines() {
+// Also returns the line numbers of the comments.
+fn read_rows(lines: [Str]) -> (List<Row>, List<Int>) {
+  var reader = csv.line_reader_with(csv.Options { comment: '#' })
+  var rows = List<Row>(), comments = List<Int>()
+  for i, line in lines {
+    if is_comment(line) and not reader.is_mid_row() { comments.push(i + 1) }
     match reader.add_line(if line.is_blank() { "" } else { line }) {
       :row => rows.push(Row { line: reader.line, cells: reader.row.map(cell => "{cell.trim()}") })
       :need_input => {}
@@ -40,7 +55,7 @@ fn read_rows(text: Str) -> List<Row> {
   }
 
   if reader.end() is :invalid(kind) { fail invalid_line(reader.error_line(), "{kind.message()}") }
-  rows
+  (rows, comments)
 }
 
 // A quoted cell may run over several lines. So two stray quotes, such as ditto marks in a column of
@@ -68,8 +83,12 @@ fn refuse_hidden_rows(lines: [Str], rows: [Row], width: Int) {
 
 // `width` is the number of cells in the header.
 fn looks_like_row(line: Str, width: Int) -> Bool {
-  not line.trim_prefix("\u{feff}").starts_with("#") and line.count(",") >= max(width - 1, 1)
+  not is_comment(line) and has_cells_of_row(line, width)
 }
+
+fn is_comment(line: Str) -> Bool { line.trim_prefix("\u{feff}").starts_with("#") }
+
+fn has_cells_of_row(line: Str, width: Int) -> Bool { line.count(",") >= max(width - 1, 1) }
 
 fn invalid_line(line: Int, reason: Str) -> Invalid { Invalid { message: "line {line}: {reason}" } }
 
