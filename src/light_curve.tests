@@ -49,6 +49,12 @@ test "stray quotes can't hide a row inside a note" {
   expect refusal("jd,brightness,uncertainty,\"\n1,7,0.1,\"\n2,8,0.1,") == "line 1: {hidden}"
 }
 
+test "stray quotes can't hide a row when one of the two is short, or begins with #" {
+  hidden = "line 2: a quote isn't closed before a line that looks like another row"
+  expect refusal("jd,brightness,uncertainty,note,observer\n1,7,0.1,\"\n2,8,0.1,\",Ann") == hidden
+  expect refusal("id,jd,brightness,uncertainty,note\na,1,7,0.1,\"\n#12,2,8,0.1,\"") == hidden
+}
+
 test "a note may run over several lines, and a row may be commented out" {
   text = "\u{feff}# a,b,c,d\njd,brightness,uncertainty,note\n1,7,0.1,\"haze,\n\nthen moon, wind\"\n"
     + "#2,8,0.1,bad\n3,9,0.1,\n"
