@@ -207,3 +207,27 @@ test "whatever quotes are in the notes, every row is read or the file is refused
 
   expect curve.measurements.map(each => each.time) == List.filled_by(quotes.size, i => F64(i + 1))
 }
+
+type Omitted = Int where 0 <= it <= 2
+
+// A row of a hand-typed log, which may leave off its last cells.
+data TypedRow { has_hash: Bool, has_ditto: Bool, omitted: Omitted }
+
+test "however a log is typed, each row is read or listed as skipped, or the file is refused" (
+  rows: List<TypedRow>,
+) {
+  var text = "id,jd,brightness,uncertainty,note,observer,scope\n"
+  for i, row in rows {
+    (id, note) = (if row.has_hash { "#1" } else { "a" }, if row.has_ditto { "\"" } else { "" })
+    text.add("{id},{i + 2},7,0.1,{note}{",".repeat(2 - row.omitted)}\n")
+  }
+
+  curve = parse(text) catch _ {
+    expect rows.any(row => row.has_ditto or row.omitted > 0)
+    return
+  }
+
+  // Each row's time is its line number.
+  seen = curve.measurements.map(each => each.time) + curve.skipped_lines.map(line => F64(line))
+  expect seen.sorted_by(line => line) == List.filled_by(rows.size, i => F64(i + 2))
+}
