@@ -29,7 +29,8 @@
 - A file with both `jd` and `bjd` counts as corrected, and its `bjd` is used. A file with only
   heliocentric times (`hjd`) is refused.
 - A quoted cell may run over several lines, but a row is refused if two of its lines each have enough
-  commas to be a row. Stray quotes, such as ditto marks, would otherwise hide the rows between them.
+  commas or numbers to be a row, or if that cell has three numbers between its commas. Stray quotes,
+  such as ditto marks, would otherwise hide the rows between them.
 - The table covers its first and last times. It needs two rows or more, and is refused if a coordinate
   is beyond 2 au, which means that it's in another unit.
 - A time between two rows that are over 10 days apart is corrected, with a warning on standard error.

@@ -2,6 +2,12 @@
 // with "#". Columns are found by name, whatever its case, and the others are ignored.
 import csv
 
+// A measurement has this many numbers, and a position has more.
+const min_numbers = 3
+
+const cell_ends = ascii_set(",\n")
+const hidden_row = "a quote isn't closed before a line that looks like another row"
+
 // Says why a file can't be used, in words for the user.
 pub data Invalid { message: Text }
 
@@ -48,6 +54,7 @@ fn read_rows(lines: [Str]) -> (List<Row>, List<Int>) {
   for i, line in lines {
     if is_comment(line) and not reader.is_mid_row() { comments.push(i + 1) }
     match reader.add_line(if line.is_blank() { "" } else { line }) {
+      :row if reader.row.any(cell => hides_row(cell)) => fail invalid_line(reader.line, hidden_row)
       :row => rows.push(Row { line: reader.line, cells: reader.row.map(cell => "{cell.trim()}") })
       :need_input => {}
       :invalid(kind) => fail invalid_line(reader.error_line(), "{kind.message()}")
@@ -74,12 +81,15 @@ fn refuse_hidden_rows(lines: [Str], rows: [Row], width: Int) {
 
     end = if rows.get(i + 1) is some(next) { next.line - 1 } else { lines.size }
     if lines[start..end].count(line => looks_like_row(line, width)) > 1 {
-      fail row.invalid("a quote isn't closed before a line that looks like another row")
+      fail row.invalid(hidden_row)
     }
 
     start = end
   }
 }
+
+// Between two stray quotes lie the end of one row and the start of another, however those look.
+fn hides_row(cell: Str) -> Bool { cell.has('\n') and has_numbers_of_row(cell) }
 
 // `width` is the number of cells in the header.
 fn looks_like_row(line: Str, width: Int) -> Bool {
@@ -88,7 +98,13 @@ fn looks_like_row(line: Str, width: Int) -> Bool {
 
 fn is_comment(line: Str) -> Bool { line.trim_prefix("\u{feff}").starts_with("#") }
 
-fn has_cells_of_row(line: Str, width: Int) -> Bool { line.count(",") >= max(width - 1, 1) }
+fn has_cells_of_row(line: Str, width: Int) -> Bool {
+  line.count(",") >= max(width - 1, 1) or has_numbers_of_row(line)
+}
+
+fn has_numbers_of_row(text: Str) -> Bool {
+  text.split_in(cell_ends).filter(cell => cell.trim().to_float() is not none).size >= min_numbers
+}
 
 fn invalid_line(line: Int, reason: Str) -> Invalid { Invalid { message: "line {line}: {reason}" } }
 
