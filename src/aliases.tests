@@ -38,6 +38,11 @@ test "a higher threshold leaves out the weaker rhythms" {
     == [(0, 1, :difference), (1, 2, :difference)]
 }
 
+test "exact aliases are flagged even at the highest threshold" {
+  daily = List.filled_by(40, day => F64(day))
+  expect pairs(daily, [0.3, 1.300001], threshold: 1.0) == [(0, 1, :difference)]
+}
+
 test "fewer than two candidates have no aliases" {
   expect pairs(nightly_times(10, seed: 1), []).is_empty()
   expect pairs(nightly_times(10, seed: 1), [1.0]).is_empty()
