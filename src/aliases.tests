@@ -1,5 +1,7 @@
 import ./grid
-import ./samples { nightly_times, random_times, series_of, wave, with_noise }
+import ./samples {
+  Campaign, model_strength_near, nightly_times, random_times, series_of, wave, with_noise,
+}
 
 fn pairs(
   times: [F64],
@@ -46,6 +48,21 @@ test "exact aliases are flagged even at the highest threshold" {
 test "fewer than two candidates have no aliases" {
   expect pairs(nightly_times(10, seed: 1), []).is_empty()
   expect pairs(nightly_times(10, seed: 1), [1.0]).is_empty()
+}
+
+type Cycles = Int where 1 <= it <= 3
+
+// The threshold is the rhythm's own strength, so this leaves the code no room to measure it low.
+test "a pair is flagged if a plain model's rhythm only just reaches the threshold" (
+  campaign: Campaign,
+  seed: u16,
+  cycles: Cycles,
+  offset: i8,
+) {
+  times = campaign.times(seed)
+  apart = F64(cycles) + F64(offset) / 256.0 / F64(campaign.days)
+  strength = model_strength_near(wave(times, period: 2.5), apart) else panic("it repeats")
+  expect pairs(times, [0.3, 0.3 + apart], threshold: min(strength, 1.0)) == [(0, 1, :difference)]
 }
 
 type Thousandths = Int where 150 <= it <= 350
