@@ -54,4 +54,4 @@
 - A search stops at periods of 100 times the span, with a warning if `--max-period` asks for more.
 - A rhythm is looked for within 0.5/span of a pair's difference or sum, and has to repeat within the
   span. Its strength is that of the corrected times with or without their weights, whichever is more.
-  It can be measured up to 0.005 too low, so `--min-rhythm 1` may miss even an exact schedule.
+  It can be measured up to 0.004 too low, so one that's that close to `--min-rhythm` counts as strong.

@@ -26,7 +26,7 @@ pub fn find(series: Series, found: [Candidate], threshold: Threshold) -> List<Al
     }
   }
 
-  // No pair is flagged without such a rhythm.
+  // No pair is flagged without a rhythm that's within 0.004 of strong.
   claim every alias in result {
     alias.first < alias.second < found.size
       and are_linked(series, found[alias.first], found[alias.second], threshold)
@@ -72,9 +72,13 @@ fn echo_between(series: Series, a: Candidate, b: Candidate, threshold: Threshold
   Echo { relation: :sum, rhythm: try strong_rhythm(series, a.frequency + b.frequency, threshold) }
 }
 
+// A strength can be measured a little low, and a needless flag does less harm than a missing one.
 fn strong_rhythm(series: Series, frequency: F64, threshold: Threshold) -> Rhythm? {
+  claim (result is not none) == is_strong(schedule.rhythm_near(series, frequency), threshold)
+  claim if is_strong_at(series, frequency, threshold) { result is not none }
+
   rhythm = try schedule.rhythm_near(series, frequency)
-  if rhythm.strength >= threshold { rhythm } else { none }
+  if rhythm.strength >= threshold - schedule.max_shortfall { rhythm } else { none }
 }
 
 // Returns the positions of the candidates that this one may be an alias of.
@@ -110,7 +114,7 @@ spec fn is_strong_at(series: Series, frequency: F64, threshold: F64) -> Bool {
 }
 
 spec fn is_strong(rhythm: Rhythm?, threshold: F64) -> Bool {
-  rhythm is some(found) and found.strength >= threshold
+  rhythm is some(found) and found.strength >= threshold - 0.004
 }
 
 spec fn has_pair(aliases: [Alias], first: Int, second: Int) -> Bool {

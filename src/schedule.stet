@@ -8,8 +8,9 @@ import ./sums { Point }
 pub data Rhythm { frequency: F64, strength: F64 }
 
 // Noise and neighboring peaks shift a candidate a little, so a rhythm is looked for up to half a
-// peak's width to each side, in steps that are fine enough to lose under 0.005 of its strength.
+// peak's width to each side, in steps that lose under `max_shortfall` of its strength.
 const steps_per_side = 10
+pub const max_shortfall = 0.004
 
 // Returns the strongest rhythm near the frequency, or none if that's too slow for any. Anything
 // slower than one cycle over the whole span never repeats, so it isn't a rhythm.
