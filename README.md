@@ -61,7 +61,9 @@ Time scales such as UTC and TDB aren't converted, so use the same one in all the
 
 On four cores, 1,000 measurements over ten years take 0.2 seconds, and 100,000 take 23. If they're
 bunched into a few nights, or there are only a few dozen, the grid has to be finer in many places,
-and a search can take up to three times as long as their number suggests.
+and a search takes longer than their number suggests. Two or three nights that are years apart are
+the worst: 1,000 measurements take 4 to 13 seconds if each night's run lasts hours, and up to a
+minute if it lasts minutes.
 
 ## What's proved, and what's tested
 The numbers are those of the rules in NOTES.md.
@@ -69,9 +71,10 @@ The numbers are those of the rules in NOTES.md.
 **Reading (6).** Proved: each row that the CSV reader returns becomes one measurement, in order, with
 the three numbers under that row's own columns, or else the file is refused. A file counts as
 corrected just if it has a `bjd` column. Whatever its quotes do, a file that's accepted has at least
-as many rows as it has lines that look like rows, which means that they have enough commas and don't
-begin with `#`. That last rule is checked on every call. Splitting lines into cells, reading a
-number's digits, and that a good file is accepted are only tested, on drawn files.
+as many rows as it has lines that look like rows, which means that they have enough commas or three
+numbers, and don't begin with `#`. That last rule is checked on every call. Only tested, on drawn
+files: splitting lines into cells, reading a number's digits, that a good file is accepted, and that
+a row that begins with `#` is never lost without a warning.
 
 **Correcting (1, 2).** Proved: a file's measurements are kept exactly as they are if it's marked as
 corrected. Otherwise each time gets the interpolated offset toward the star added once. None is lost,
@@ -93,13 +96,14 @@ least-squares fit.
 grid. Of the peaks that it's handed, the ranking makes none up, and leaves one out only if it's beside
 a listed one that's as high, or the list is full of ones that are as high. Finding those peaks and
 their powers is only tested, on scattered times and on times that are bunched into nights and
-seasons: the candidates are the highest peaks of a plain model, a pure wave is fitted perfectly, and
-a short list is the start of a longer one. The search samples the periodogram, so nothing rules out
-a peak between its samples.
+seasons: the candidates are the highest peaks of a plain model, a pure wave is fitted perfectly, a
+short list is the start of a longer one, and a slow drift shows at the edge of the range. The search
+samples the periodogram, so nothing rules out a peak between its samples.
 
 **Aliases (5).** Proved: two candidates are paired if the spectral window of the times is strong at the
 difference or the sum of their frequencies, so long as that repeats within the span. They're paired
-exactly when the rhythm that's measured near one of those is strong, and a measured strength is
-always the window's at the rhythm's frequency. A candidate's partners are just those that it's paired
-with. Only tested, against a plain model: that the measured rhythm is the strongest within half a
-peak, the span and the total weight that go into it, and the flags in the printed report.
+exactly when the rhythm that's measured near one of those is strong, or within 0.004 of it, and a
+measured strength is always the window's at the rhythm's frequency. A candidate's partners are just
+those that it's paired with. Only tested, against a plain model: that the measured rhythm is the
+strongest within half a peak, the span and the total weight that go into it, and the flags in the
+printed report.
