@@ -13,6 +13,23 @@
 - **Is a row that begins with `#` always a comment?** We say yes, so that a measurement can be
   commented out. A row whose first cell is a label such as `#12`, or a spreadsheet's `#N/A`, is then
   skipped too, so skipped measurements get a warning. The alternative is to refuse the file.
+- **Should a candidate be compared with peaks that aren't listed?** We say no. So `--top 1` never
+  flags anything, even if an exact alias ties with its one candidate. The alternative is to compare
+  the best five at least.
+- **Does a rhythm have to stand out from chance?** We say no. So if one measurement is 30 times as
+  precise as the other 99, every frequency has a weighted strength near 0.9, and every pair is
+  flagged, even on random times. The alternative is a threshold that rises as fewer measurements
+  carry the weight, which could drop real flags from small data sets.
+- **Should a fit with an absurd amplitude be ranked like any other?** We say yes. On made-up stars
+  seen at the same half hour each night, 4% got a best candidate whose amplitude was over five times
+  the range that was seen, and from two nights, 20%. The alternative is a flag, or a lower rank.
+- **Is a repeated measurement a mistake?** We say no. So `find *.csv`, over a file and its own output
+  from `correct`, counts each of those measurements twice, with no warning. The alternative is to
+  warn of identical rows, or refuse them.
+- **Should a table that can't be Earth's be refused?** We only refuse one that goes beyond 2 au. On
+  ecliptic axes or in light-days, the example's times come out about 3 minutes wrong with no warning.
+  With only its first and last rows they're as wrong, with a warning. The alternative is to check the
+  orbit's size, tilt and gaps, which would refuse simplified tables too.
 
 ## Rules that must always hold
 1. Each of my timestamps is corrected exactly once: a file that's marked as corrected keeps its
@@ -46,6 +63,8 @@
 - Where the times nearly hide a wave, as those of a few nights or of the same hour each night do, the
   grid is made finer, since peaks there can be far narrower. Such a peak is ranked by its power like
   any other, even if its amplitude is far more than the star was seen to vary.
+- The part of a wave that the times hide almost wholly, so that it varies by under 1e-5 of its
+  amplitude, isn't fitted. Beyond the span, that limit shrinks with the square of the frequency.
 - Tops that are within 0.2/span of each other count as one peak, and the highest is listed. A bump
   isn't listed if the power is higher within 0.2/span of it.
 - Of candidates whose powers agree to six places, the longer period comes first.
@@ -54,4 +73,4 @@
 - A search stops at periods of 100 times the span, with a warning if `--max-period` asks for more.
 - A rhythm is looked for within 0.5/span of a pair's difference or sum, and has to repeat within the
   span. Its strength is that of the corrected times with or without their weights, whichever is more.
-  It can be measured up to 0.004 too low, so one that's that close to `--min-rhythm` counts as strong.
+  It can be measured up to 0.004 too low, so one within 0.004 of `--min-rhythm` counts as strong.
