@@ -52,6 +52,28 @@ test "a wide gap in the table gets a warning, if it's used" with scenarios {
   })
 }
 
+// A real row of Earth's positions, and a real star.
+const june_21 = "2461212.5,-0.01385632,-0.93238988,-0.40423486"
+const rr_lyrae = "--earth earth.csv --ra 291.37 --dec 42.78"
+
+test "a gap gets a warning as soon as it's over 10 days" with scenarios {
+  with_tool(() => {
+    write_file("star.csv", "jd,brightness,uncertainty\n2461218.0,7.61,0.02\n")
+    write_file("earth.csv", "jd,x,y,z\n{june_21}\n2461223.5,0.17137326,-0.9195724,-0.39867788\n")
+    expect run_command("correct star.csv {rr_lyrae}") == CommandResult {
+      stdout: "bjd,brightness,uncertainty\n2461218.0022022794,7.61,0.02\n",
+      stderr: "starperiod: warning: star.csv: Earth's positions are up to 11.0 days apart at its "
+        + "times, so their corrections may be off by seconds or more\n",
+    }
+
+    for (last_day, is_wide) in [(2461222.5, false), (2461222.500001, true)] {
+      write_file("earth.csv", "jd,x,y,z\n{june_21}\n{last_day},0.155,-0.922,-0.4\n")
+      outcome = run_command("correct star.csv {rr_lyrae}")
+      expect outcome.exit_code == 0 and outcome.stderr.contains("days apart") == is_wide
+    }
+  })
+}
+
 test "times that can't be corrected are refused, and nothing is printed" with scenarios {
   with_tool(() => {
     write_file("late.csv", "jd,brightness,uncertainty\n150,7,0.1\n190.5,7,0.1\n")
@@ -230,6 +252,54 @@ test "the report flags both candidates of each pair of aliases" with scenarios {
 
     expect not run_command("find star.csv --min-period 0.7 --min-rhythm 0.95").stdout
       .contains("alias")
+  })
+}
+
+// Writes star.csv, with corrected times.
+fn write_star(rows: [(F64, F64)], uncertainty: F64) {
+  measurements = rows.map(((time, brightness)) => Measurement { time, brightness, uncertainty })
+  write_curve("star.csv", "bjd", measurements)
+}
+
+test "a rhythm of 0.31 is strong by default, and an alias is flagged at the edge too"
+    with scenarios {
+  with_tool(() => {
+    write_star(
+      [
+        (2460001.57, 10.0),
+        (2460002.25, 9.64),
+        (2460003.29, 9.92),
+        (2460010.29, 9.68),
+        (2460011.8, 10.1),
+        (2460013.65, 9.96),
+        (2460014.68, 9.6),
+        (2460015.63, 10.05),
+        (2460016.44, 10.43),
+        (2460018.34, 9.66),
+        (2460021.41, 10.11),
+        (2460022.53, 9.56),
+        (2460023.49, 9.94),
+        (2460029.62, 9.86),
+      ],
+      uncertainty: 0.05,
+    )
+
+    expect run_command("find star.csv --min-period 3.1 --max-period 4.5") == CommandResult {
+      stdout: """
+        Measurements: 14 over 28.05 days
+        Searched:     periods from 3.1 to 4.5 days, at 30 frequencies
+
+        Rank  Period (days)  Cycles/day  Power   Amplitude  Flags
+          #1  3.9941714      0.25036482  0.9670  0.396      possible alias of #2
+          #2  3.1            0.32258065  0.0327  0.0632     possible alias of #1; edge of range
+
+        Possible aliases (either one of a pair may be an echo of the observing schedule):
+          #1 and #2 differ by about 0.09004 cycles/day, a 11.11-day rhythm of strength 0.31
+
+        The power is still rising at an edge of the range. Try a wider --min-period or --max-period.
+
+        """,
+    }
   })
 }
 
