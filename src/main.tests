@@ -74,6 +74,26 @@ test "a gap gets a warning as soon as it's over 10 days" with scenarios {
   })
 }
 
+const two_raw_rows = "jd,brightness,uncertainty\n2461212.75,7.61,0.02\n2461213.25,7.93,0.03\n"
+
+const table_warning = "starperiod: warning: earth.csv: these don't look like Earth's positions, "
+  + "which should be in astronomical units on equatorial axes\n"
+
+test "a table on ecliptic axes gets a warning, and is still used" with scenarios {
+  with_tool(() => {
+    write_file("star.csv", two_raw_rows)
+    write_file(
+      "earth.csv",
+      "jd,x,y,z\n2461212.5,-0.01385632,-1.01624638,0.0\n2461213.5,0.00305878,-1.01640426,0.0\n",
+    )
+    expect run_command("correct star.csv {rr_lyrae}") == CommandResult {
+      stdout: "bjd,brightness,uncertainty\n"
+        + "2461212.7539970106,7.61,0.02\n2461213.2540103863,7.93,0.03\n",
+      stderr: table_warning,
+    }
+  })
+}
+
 test "times that can't be corrected are refused, and nothing is printed" with scenarios {
   with_tool(() => {
     write_file("late.csv", "jd,brightness,uncertainty\n150,7,0.1\n190.5,7,0.1\n")
