@@ -323,6 +323,48 @@ test "a rhythm of 0.31 is strong by default, and an alias is flagged at the edge
   })
 }
 
+// A way to get Earth's positions wrong. `tilt` is the angle in degrees from the orbit to the x-y
+// plane, and `scale` is an au in the table's unit.
+table Mistake | tilt: F64 | scale: F64 {
+  no_mistake  | 23.439    | 1.0
+  ecliptic    | 0.0       | 1.0
+  south_up    | -23.439   | 1.0
+  y_for_z     | 66.561    | 1.0
+  light_days  | 23.439    | 0.005776
+  hundred_gm  | 23.439    | 1.496
+}
+
+// The harm would be to trust a wrong table, or to doubt a right one. This knows Earth's orbit, and
+// not the rule's limits. The mistake may be only in the table's first or last ten days.
+test "a table of Earth's real orbit gets one warning if it has a mistake, and else none" (
+  mistake: Mistake,
+  start: u16,
+  is_in_first_part: Bool,
+  is_in_last_part: Bool,
+  is_search: Bool,
+) with scenarios {
+  with_tool(() => {
+    rows = List.filled_by(31, day => {
+      is_wrong = (day <= 10 and is_in_first_part) or (day >= 20 and is_in_last_part)
+      made = if is_wrong { mistake } else { Mistake.no_mistake }
+      longitude = tau * F64(Int(start) + day) / 365.25
+      distance = made.scale * (1.0 - 0.0167 * (longitude - 1.8).cos())
+      (x, y) = (distance * longitude.cos(), distance * longitude.sin())
+      tilt = made.tilt.to_radians()
+      "{first_day + F64(day)},{x},{y * tilt.cos()},{y * tilt.sin()}\n"
+    })
+
+    write_file("earth.csv", "jd,x,y,z\n" + rows.join(""))
+    write_curve("a.csv", "jd", wave(random_times(5, 30.0, 1), period: 2.5))
+    write_curve("b.csv", "jd", wave(random_times(5, 30.0, 2), period: 2.5))
+    command = if is_search { "find --min-period 9" } else { "correct" }
+    outcome = run_command("{command} a.csv b.csv {rr_lyrae}")
+    has_mistake = mistake is not :no_mistake and (is_in_first_part or is_in_last_part)
+    expect outcome.exit_code == 0
+    expect outcome.stderr == if has_mistake { table_warning } else { "" }
+  })
+}
+
 // A row of the printed ranking. `partners` has the ranks that it's flagged with, which count
 // from 1.
 data Listed { period: F64, frequency: F64, power: F64, partners: List<Int> }
