@@ -26,10 +26,6 @@
 - **Is a repeated measurement a mistake?** We say no. So `find *.csv`, over a file and its own output
   from `correct`, counts each of those measurements twice, with no warning. The alternative is to
   warn of identical rows, or refuse them.
-- **Should a table that can't be Earth's be refused?** We only refuse one that goes beyond 2 au. On
-  ecliptic axes or in light-days, the example's times come out about 3 minutes wrong with no warning.
-  With only its first and last rows they're as wrong, with a warning. The alternative is to check the
-  orbit's size, tilt and gaps, which would refuse simplified tables too.
 
 ## Rules that must always hold
 1. Each of my timestamps is corrected exactly once: a file that's marked as corrected keeps its
@@ -50,6 +46,8 @@
   such as ditto marks, would otherwise hide the rows between them.
 - The table covers its first and last times. It needs two rows or more, and is refused if a coordinate
   is beyond 2 au, which means that it's in another unit.
+- A table gets one warning if any of its rows is under 0.95 or over 1.05 au from the barycenter, or
+  has z more than 0.01 from 0.4335 × y, even if no time needs that row. It's still used.
 - A time between two rows that are over 10 days apart is corrected, with a warning on standard error.
 - A brightness has to be within ±1e25, an uncertainty from 1e-25 to 1e25, and a time in the table
   within ±1e9.

@@ -53,7 +53,11 @@ a warning if such a line looks like a measurement, so put a label such as `"#12"
   of brightness, which may be magnitudes or fluxes.
 - **Earth's positions** (`--earth`) have the columns `jd`, `x`, `y` and `z`, in order of time. They're
   measured from the barycenter in astronomical units, on equatorial (ICRF) axes and *not* ecliptic
-  ones. They're interpolated linearly, which with a row for each day is good to 0.02 seconds.
+  ones. They're interpolated linearly, which with a row for each day is good to 0.02 seconds. You
+  get a warning if any row is under 0.95 or over 1.05 au from the barycenter, or has z more than 0.01
+  from 0.4335 × y, but the table is still used. **One that passes can still be wrong,** as it is if
+  its dates are off, its signs are all flipped, it's measured from the Sun, or it's on ecliptic axes
+  and only covers a day or two at an equinox.
 - **The star's direction** is `--ra` in degrees or as hours:minutes:seconds, and `--dec` in degrees or
   as degrees:minutes:seconds.
 
@@ -82,8 +86,8 @@ and those from earlier files aren't touched. An uncorrected file is refused exac
 times is outside the table, or has no table. An interpolated position lies between the two rows
 around it, apart from rounding. As many files are added as were named, and one that's refused stops
 the run. Only tested: that those are the named files, reading the table and the star's direction, the
-speed of light, how accurate the interpolation is, and that correcting the output of `correct`
-changes nothing.
+speed of light, how accurate the interpolation is, the warnings about the table, and that correcting
+the output of `correct` changes nothing.
 
 **Weighing (1, 3).** Proved: the series that's searched has one point for each corrected measurement,
 with that measurement's own time, brightness and weight. All its times are shifted alike, and all its

@@ -12,6 +12,16 @@ pub type Date = F64 where -1e9 <= it <= 1e9
 // the error grows with the square of the gap.
 pub const max_accurate_gap = 10.0
 
+// Earth keeps within these distances of the barycenter. On equatorial axes its orbit is tilted by
+// 23.44 degrees, so z stays near y times the tangent of that.
+const min_distance = 0.95
+const max_distance = 1.05
+const z_per_y = 0.4335
+const max_z_error = 0.01
+
+// This keeps a row that's written exactly at a limit from being rounded past it.
+const rounding = 1e-14
+
 pub data Row { time: Date, x: Coordinate, y: Coordinate, z: Coordinate }
 
 pub type Ephemeris { pub readonly rows: List<Row> }
@@ -47,6 +57,15 @@ pub fn parse(text: Str) -> Ephemeris {
 fn read_coordinate(line: sheet.Row, column: sheet.Column) -> Coordinate {
   Coordinate.of(line.number(column))
     else fail line.invalid("positions must be in astronomical units, from -2 to 2")
+}
+
+// This catches wrong units and axes. A table that passes can still be wrong.
+pub fn Ephemeris.looks_like_earth(self) -> Bool { @rows.all(row => is_near_orbit(row)) }
+
+fn is_near_orbit(row: Row) -> Bool {
+  distance = (row.x * row.x + row.y * row.y + row.z * row.z).sqrt()
+  min_distance - rounding <= distance <= max_distance + rounding
+    and (row.z - z_per_y * row.y).abs() <= max_z_error + rounding
 }
 
 pub fn Ephemeris.first_time(self) -> F64 { @rows[0].time }

@@ -50,3 +50,14 @@ test "a table that can't be trusted is refused" {
   expect refusal("1,1.4e8,0,0") == "line 2: positions must be in astronomical units, from -2 to 2"
   expect refusal("1e10,1,0,0") == "line 2: jd must be from -1e9 to 1e9"
 }
+
+fn looks_like_earth_with(position: Str) -> Bool {
+  parse("jd,x,y,z\n1,1,0,0\n2,{position}\n3,-1,0,0\n").looks_like_earth()
+}
+
+test "a row looks like Earth's up to each limit, and not beyond it" {
+  expect looks_like_earth_with(each("0.95,0,0", "-1.05,0,0", "1,0,0.01", "1,0,-0.01"))
+  expect looks_like_earth_with(each("0,0.9,0.40015", "0,0.9,0.38015", "0,-0.9,-0.40015"))
+  expect not looks_like_earth_with(each("0.949999,0,0", "-1.050001,0,0", "0,0.97,0.42"))
+  expect not looks_like_earth_with(each("0,0.9,0.400151", "0,0.9,0.380149", "0,-0.9,0.39"))
+}

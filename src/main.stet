@@ -59,6 +59,13 @@ fn read_geometry(options: Options) -> Geometry? {
   file = try options.earth
   text = io.read_text(file.path())
   earth = ephemeris.parse(text) catch e { fail refused(file, e.message) }
+  if not earth.looks_like_earth() {
+    warn(
+      "{file}: these don't look like Earth's positions, "
+        + "which should be in astronomical units on equatorial axes"
+    )
+  }
+
   Geometry { earth, star: sky.direction(try options.ra, try options.dec) }
 }
 

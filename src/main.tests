@@ -8,14 +8,14 @@ import ./samples {
 }
 
 // On day 100, Earth is 1 au from the barycenter toward the star that `geometry` names.
-const geometry = "--earth earth.csv --ra 06:00:00 --dec -00:00:00"
+const geometry = "--earth earth.csv --ra 12:00:00 --dec -00:00:00"
 
 fn with_tool(scene: fn()) {
   scenarios.run(
     main,
     autostart: false,
     files: [
-      ("earth.csv", "jd,x,y,z\n100,0,1,0\n190,-1,0,0\n"),
+      ("earth.csv", "jd,x,y,z\n100,-1,0,0\n190,0,-0.92,-0.4\n"),
       ("raw.csv", "jd,brightness,uncertainty\n100,7,0.1\n"),
       ("done.csv", "bjd,brightness,uncertainty\n100,8,0.2\n2460000.1234567,9,0.3\n"),
     ],

@@ -28,7 +28,7 @@ awk 'BEGIN {
   print "jd,x,y,z"
   for (day = 0; day <= 36500; day++) {
     angle = 6.283185307179586 * day / 365.25
-    printf "%d,%.9f,%.9f,0\n", 2440000 + day, cos(angle), sin(angle)
+    printf "%d,%.9f,%.9f,%.9f\n", 2440000 + day, cos(angle), 0.9175 * sin(angle), 0.3978 * sin(angle)
   }
 }' > earth.csv
 
