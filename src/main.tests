@@ -94,6 +94,24 @@ test "a table on ecliptic axes gets a warning, and is still used" with scenarios
   })
 }
 
+fn repeat_warning(file: Str, count: Str) -> Text {
+  "starperiod: warning: {file}: {count} seen before, "
+    + "with the same corrected time, brightness and uncertainty; each repeat is kept\n"
+}
+
+test "a file's own corrected copy gets a warning, and is still used" with scenarios {
+  with_tool(() => {
+    rows = "2461212.7520802347,7.61,0.02\n2461213.2520934613,7.93,0.03\n"
+    write_file("earth.csv", "jd,x,y,z\n{june_21}\n2461213.5,0.00305878,-0.93253473,-0.40429766\n")
+    write_file("star.csv", two_raw_rows)
+    write_file("corrected.csv", "bjd,brightness,uncertainty\n{rows}")
+    expect run_command("correct star.csv corrected.csv {rr_lyrae}") == CommandResult {
+      stdout: "bjd,brightness,uncertainty\n{rows}{rows}",
+      stderr: repeat_warning("corrected.csv", "2 measurements"),
+    }
+  })
+}
+
 test "times that can't be corrected are refused, and nothing is printed" with scenarios {
   with_tool(() => {
     write_file("late.csv", "jd,brightness,uncertainty\n150,7,0.1\n190.5,7,0.1\n")
