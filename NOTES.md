@@ -23,9 +23,6 @@
 - **Should a fit with an absurd amplitude be ranked like any other?** We say yes. On made-up stars
   seen at the same half hour each night, 4% got a best candidate whose amplitude was over five times
   the range that was seen, and from two nights, 20%. The alternative is a flag, or a lower rank.
-- **Is a repeated measurement a mistake?** We say no. So `find *.csv`, over a file and its own output
-  from `correct`, counts each of those measurements twice, with no warning. The alternative is to
-  warn of identical rows, or refuse them.
 
 ## Rules that must always hold
 1. Each of my timestamps is corrected exactly once: a file that's marked as corrected keeps its
@@ -52,6 +49,9 @@
 - A brightness has to be within ±1e25, an uncertainty from 1e-25 to 1e25, and a time in the table
   within ±1e9.
 - `correct` prints its files' rows in the order given, with only the three columns that it uses.
+- A measurement repeats if its corrected time, brightness and uncertainty exactly equal an earlier
+  one's, in any file, and 0 equals -0. It's kept, and each file that has any gets one warning with
+  their count. A file that's named again counts as another file.
 - A search needs four different times, and a brightness that changes. The measurements may be in any
   order, and may share a time.
 - A measurement's weight is 1 over the square of its uncertainty, and the mean is fitted along with

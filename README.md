@@ -50,7 +50,8 @@ a warning if such a line looks like a measurement, so put a label such as `"#12"
 - **Measurements** have the columns `jd`, `brightness` and `uncertainty`. If the times are already
   corrected, name their column `bjd` in place of `jd`. That name is the only mark, and such a file
   needs no table or direction. Several files are searched together, so they have to share one scale
-  of brightness, which may be magnitudes or fluxes.
+  of brightness, which may be magnitudes or fluxes. A measurement that exactly repeats an earlier
+  one, as when you name a file and its own corrected copy, counts again, and you get a warning.
 - **Earth's positions** (`--earth`) have the columns `jd`, `x`, `y` and `z`, in order of time. They're
   measured from the barycenter in astronomical units, on equatorial (ICRF) axes and *not* ecliptic
   ones. They're interpolated linearly, which with a row for each day is good to 0.02 seconds. You
@@ -88,6 +89,10 @@ around it, apart from rounding. As many files are added as were named, and one t
 the run. Only tested: that those are the named files, reading the table and the star's direction, the
 speed of light, how accurate the interpolation is, the warnings about the table, and that correcting
 the output of `correct` changes nothing.
+
+**Repeats.** Proved: of the measurements that the counter is handed, it counts all but the first of
+each kind, and two are of a kind just if their three numbers are equal. Only tested, on drawn files:
+that it's handed each file's corrected measurements, and the warning.
 
 **Weighing (1, 3).** Proved: the series that's searched has one point for each corrected measurement,
 with that measurement's own time, brightness and weight. All its times are shifted alike, and all its

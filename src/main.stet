@@ -9,6 +9,7 @@ import ./ephemeris
 import ./grid
 import ./light_curve
 import ./periodogram { Series }
+import ./repeats
 import ./report { Report }
 import ./sky
 
@@ -82,13 +83,14 @@ fn read_corrected(files: [cli.File], geometry: Geometry?) -> Corrected {
       and identical(used, geometry)
   }
 
-  var corrected = Corrected.new()
+  var corrected = Corrected.new(), seen = repeats.Seen.new()
   for file in files {
     text = io.read_text(file.path())
     curve = light_curve.parse(text) catch e { fail refused(file, e.message) }
     corrected.add(curve, geometry) catch refusal { fail refused(file, explain_refusal(refusal)) }
     warn_of_skipped_rows(file, curve.skipped_lines)
     if curve.frame is :earth and geometry is some(used) { warn_of_gaps(file, curve, used.earth) }
+    warn_of_repeats(file, seen.add(corrected.measurements.last_items(curve.measurements.size)))
   }
 
   corrected
@@ -107,6 +109,14 @@ fn warn_of_gaps(file: cli.File, curve: light_curve.LightCurve, earth: ephemeris.
   warn(
     "{file}: Earth's positions are up to {gap.to_fixed(1)} days apart at its times, "
       + "so their corrections may be off by seconds or more"
+  )
+}
+
+fn warn_of_repeats(file: cli.File, count: Int) {
+  if count == 0 { return }
+  warn(
+    "{file}: {count.with_noun("measurement", "measurements")} seen before, "
+      + "with the same corrected time, brightness and uncertainty; each repeat is kept"
   )
 }
 
