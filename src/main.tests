@@ -341,6 +341,51 @@ test "a rhythm of 0.31 is strong by default, and an alias is flagged at the edge
   })
 }
 
+// A wave of 0.3 cycles a day, seen at the same time each day. Those of 0.7 and 1.3 fit as well.
+fn write_daily_star() {
+  cycle = [10.0, 10.476, 9.706, 9.706, 10.476, 10.0, 9.524, 10.294, 10.294, 9.524]
+  write_star(List.filled_by(12, day => (2460000.5 + F64(day), cycle[day % 10])), uncertainty: 0.05)
+}
+
+test "a list of one is flagged if its alias isn't listed" with scenarios {
+  with_tool(() => {
+    write_daily_star()
+    expect run_command("find star.csv --min-period 0.6 --top 1") == CommandResult {
+      stdout: """
+        Measurements: 12 over 11 days
+        Searched:     periods from 0.6 to 11 days, at 175 frequencies
+
+        Rank  Period (days)  Cycles/day  Power   Amplitude  Flags
+          #1  3.3333217      0.30000105  1.0000  0.5        possible alias of an unlisted peak
+
+        Use --top 5 to see the unlisted peaks.
+
+        """,
+    }
+  })
+}
+
+test "a short list shows its own pairs, and then points to the unlisted peaks" with scenarios {
+  with_tool(() => {
+    write_daily_star()
+    expect run_command("find star.csv --min-period 0.6 --top 2") == CommandResult {
+      stdout: """
+        Measurements: 12 over 11 days
+        Searched:     periods from 0.6 to 11 days, at 175 frequencies
+
+        Rank  Period (days)  Cycles/day  Power   Amplitude  Flags
+          #1  3.3333217      0.30000105  1.0000  0.5        possible alias of #2; possible alias of an unlisted peak
+          #2  1.4285736      0.69999896  1.0000  0.5        possible alias of #1; possible alias of an unlisted peak
+
+        Possible aliases (either one of a pair may be an echo of the observing schedule):
+          #1 and #2 add up to about 1 cycles/day, a 1-day rhythm of strength 1.00
+        Use --top 5 to see the unlisted peaks.
+
+        """,
+    }
+  })
+}
+
 // Each of a sighting's numbers has just two values, so that many sightings are alike. The last
 // field only changes how a brightness of 0 is written.
 data Sighting { is_late: Bool, is_bright: Bool, is_precise: Bool, is_signed: Bool }
