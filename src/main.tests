@@ -475,8 +475,14 @@ test "a table of Earth's real orbit gets one warning if it has a mistake, and el
 }
 
 // A row of the printed ranking. `partners` has the ranks that it's flagged with, which count
-// from 1.
-data Listed { period: F64, frequency: F64, power: F64, partners: List<Int> }
+// from 1, and `other_flags` has the rest of its flags.
+data Listed {
+  period: F64,
+  frequency: F64,
+  power: F64,
+  partners: List<Int>,
+  other_flags: List<Text>,
+}
 
 fn number_in(line: Str, position: Int) -> F64 {
   line.words().get(position)?.to_float() else panic("the report has a number there")
@@ -487,13 +493,17 @@ fn read_ranking(report: Str) -> List<Listed> {
   for line in report.lines()[4..] {
     if line.is_empty() { break }
     expect line.words().first() == "#{listed.size + 1}"
-    flagged = (line.cut_text("possible alias of ").1 else "").cut(';').0
+    flags = line.words().list()[5..].join(" ")
+    flagged = (flags.strip_prefix("possible alias of #") else "").cut(';').0
     listed.push(Listed {
       period: number_in(line, 1),
       frequency: number_in(line, 2),
       power: number_in(line, 3),
       partners: flagged.words()
         .map(rank => rank.trim_chars(rank_marks).to_int() else panic("a rank")),
+      other_flags: flags.split_text("; ")
+        .filter(flag => not flag.is_empty() and not flag.contains("#"))
+        .map(flag => "{flag}"),
     })
   }
 
@@ -550,6 +560,41 @@ test "the printed report flags just the pairs that a plain model finds a strong 
     }
 
     expect 2 * report.count("-day rhythm") == listed.sum(each => each.partners.size)
+  })
+}
+
+type Short = Int where 1 <= it <= 4
+
+// The harm would be to hear less of a candidate's aliases just because the list is short. The test
+// above checks the list of five against a model.
+test "a short list flags each candidate that the list of five does" (
+  campaign: Campaign,
+  seed: u16,
+  top: Short,
+  tenths: Tenths,
+) with scenarios {
+  with_tool(() => {
+    write_curve("star.csv", "bjd", with_noise(wave(campaign.times(seed), period: 2.7), seed))
+    search = "find star.csv --min-period 0.6 --max-period 9 --min-rhythm {F64(tenths) / 10.0}"
+    expected = read_ranking(run_command("{search} --top 5").stdout).first_items(top).map(each => {
+      var other_flags = copy each.other_flags
+      if each.partners.any(rank => rank > top) {
+        other_flags.insert(0, "possible alias of an unlisted peak")
+      }
+
+      Listed { ..each, partners: each.partners.filter(rank => rank <= top), other_flags }
+    })
+
+    report = run_command("{search} --top {top}").stdout
+    expect read_ranking(report) == expected
+
+    pairs = expected.sum(each => each.partners.size) / 2
+    has_unlisted = expected.any(each => each.other_flags.has("possible alias of an unlisted peak"))
+    expect report.count("-day rhythm") == pairs
+    expect report.contains("Possible aliases") == (pairs > 0)
+    expect report.contains("Use --top 5 to see the unlisted peaks.") == has_unlisted
+    expect report.contains("No two of these") == (pairs == 0 and not has_unlisted)
+    expect report.contains("still rising") == report.contains("edge of range")
   })
 }
 
