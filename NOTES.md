@@ -13,9 +13,6 @@
 - **Is a row that begins with `#` always a comment?** We say yes, so that a measurement can be
   commented out. A row whose first cell is a label such as `#12`, or a spreadsheet's `#N/A`, is then
   skipped too, so skipped measurements get a warning. The alternative is to refuse the file.
-- **Should a candidate be compared with peaks that aren't listed?** We say no. So `--top 1` never
-  flags anything, even if an exact alias ties with its one candidate. The alternative is to compare
-  the best five at least.
 - **Does a rhythm have to stand out from chance?** We say no. So if one measurement is 30 times as
   precise as the other 99, every frequency has a weighted strength near 0.9, and every pair is
   flagged, even on random times. The alternative is a threshold that rises as fewer measurements
@@ -30,8 +27,8 @@
 2. An uncorrected time outside my table of Earth's positions is refused, and never guessed at.
 3. An uncertain measurement counts for less than a precise one.
 4. The candidates are the periods at which a sine wave fits my measurements best, best first.
-5. Two candidates that differ in frequency by a strong rhythm of my schedule are both flagged as
-   possible aliases.
+5. A listed candidate that's a strong rhythm of my schedule from another listed one, or from any of
+   the best five, is flagged as a possible alias.
 6. None of my measurements is dropped in silence. A row that can't be used stops the run, and one
    that begins with `#` is skipped with a warning.
 

@@ -13,19 +13,20 @@ days:
     Searched:     periods from 0.05 to 506.153 days, at 101,222 frequencies
 
     Rank  Period (days)  Cycles/day  Power   Amplitude  Flags
-      #1  0.56679905     1.7642937   0.9860  0.412      possible alias of #2, #3
-      #2  0.36176473     2.7642275   0.8458  0.386      possible alias of #1, #3
-      #3  1.308411       0.76428583  0.8430  0.374      possible alias of #1, #2
+      #1  0.56679905     1.7642937   0.9860  0.412      possible alias of #2, #3; possible alias of an unlisted peak
+      #2  0.36176473     2.7642275   0.8458  0.386      possible alias of #1, #3; possible alias of an unlisted peak
+      #3  1.308411       0.76428583  0.8430  0.374      possible alias of #1, #2; possible alias of an unlisted peak
 
     Possible aliases (either one of a pair may be an echo of the observing schedule):
       #1 and #2 differ by about 0.9999 cycles/day, a 1-day rhythm of strength 0.93
       #1 and #3 differ by about 1 cycles/day, a 1-day rhythm of strength 0.93
       #2 and #3 differ by about 2 cycles/day, a 0.5-day rhythm of strength 0.75
+    Use --top 5 to see the unlisted peaks.
 
 **Power** is the share of the weighted variation that a sine wave explains, from 0 to 1. Even pure
 noise has a best candidate, so be wary of a low one. **Amplitude** is half of the wave's range. A
-**rhythm's strength** is 1 if every measurement was taken at the same point of its cycle. Only the
-candidates that are listed are compared with each other.
+**rhythm's strength** is 1 if every measurement was taken at the same point of its cycle. The listed
+candidates are compared with each other, and with the rest of the best five if `--top` is below 5.
 
 | Option of `find` | Default | |
 |-|-|-|
@@ -109,7 +110,8 @@ seasons: the candidates are the highest peaks of a plain model, a pure wave is f
 short list is the start of a longer one, and a slow drift shows at the edge of the range. The search
 samples the periodogram, so nothing rules out a peak between its samples.
 
-**Aliases (5).** Proved: two candidates are paired if the spectral window of the times is strong at the
+**Aliases (5).** Proved: the ranking is asked for five candidates or more, however few are listed,
+and all that it returns are compared. Two candidates are paired if the spectral window of the times is strong at the
 difference or the sum of their frequencies, so long as that repeats within the span. They're paired
 exactly when the rhythm that's measured near one of those is strong, or within 0.004 of it, and a
 measured strength is always the window's at the rhythm's frequency. A candidate's partners are just

@@ -6,6 +6,9 @@ import ./schedule { Rhythm }
 // The strength from which a rhythm counts as strong.
 pub type Threshold = F64 where 0.0 < it <= 1.0, "must be above 0 and at most 1"
 
+// However few candidates are listed, they're compared with this many of the best.
+pub const min_compared = 5
+
 // A rhythm r echoes a frequency f at f + r and f - r. A wave at a negative frequency looks like
 // one at the positive frequency, so if r is above f, the second echo is a mirror image at r - f.
 pub table Relation | verb: Str {

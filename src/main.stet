@@ -133,6 +133,14 @@ fn explain_refusal(refusal: correction.Refusal) -> Text {
 }
 
 fn find_periods(corrected: Corrected, search: Search) -> Report {
+  // All of the best five are compared, and all that are listed, at the user's own threshold.
+  claim before candidates.find(_, _, count) { count >= 5 and count >= search.top }
+  claim before aliases.find(_, compared, threshold) {
+    last candidates.find(_, _, _) returned best
+      and identical(compared, best)
+      and identical(threshold, search.min_rhythm)
+  }
+
   series = Series.new(corrected) catch e { fail Refused { message: explain_unusable(e) } }
   (shortest, longest) = (search.min_period, search.max_period else series.span)
   trials = grid.for_periods(shortest, longest, series.span) catch e {
@@ -143,9 +151,9 @@ fn find_periods(corrected: Corrected, search: Search) -> Report {
     warn("the search stops at {grid.max_spans} times the span, since longer periods all fit alike")
   }
 
-  found = candidates.find(series, trials, search.top)
+  found = candidates.find(series, trials, max(search.top, aliases.min_compared))
   pairs = aliases.find(series, found, search.min_rhythm)
-  Report { series, trials, candidates: found, aliases: pairs }
+  Report { series, trials, candidates: copy found.first_items(search.top), aliases: pairs }
 }
 
 fn explain_unusable(reason: periodogram.Unusable) -> Text {

@@ -278,16 +278,18 @@ test "the report flags both candidates of each pair of aliases" with scenarios {
           #1  4              0.25        1.0000  0.5        possible alias of #2, #3
           #2  1.3343059      0.74945333  0.8555  0.447      possible alias of #1, #3
           #3  0.80031096     1.2495143   0.8011  0.465      possible alias of #1, #2
-          #4  1.3082591      0.7643746   0.0649  0.13
+          #4  1.3082591      0.7643746   0.0649  0.13       possible alias of an unlisted peak
 
         Possible aliases (either one of a pair may be an echo of the observing schedule):
           #1 and #2 add up to about 0.9995 cycles/day, a 1.001-day rhythm of strength 0.91
           #1 and #3 differ by about 0.9995 cycles/day, a 1-day rhythm of strength 0.91
           #2 and #3 add up to about 1.999 cycles/day, a 0.5001-day rhythm of strength 0.68
+        Use --top 5 to see the unlisted peaks.
 
         """,
     }
 
+    expect run_command("find star.csv --min-period 0.7").stdout.contains("  #4 and #5 ")
     expect not run_command("find star.csv --min-period 0.7 --min-rhythm 0.95").stdout
       .contains("alias")
   })

@@ -6,6 +6,7 @@ import ./candidates { Candidate }
 import ./grid { Grid }
 import ./periodogram { Series }
 
+// An alias's position may be past the end of `candidates`, and is then that of an unlisted peak.
 pub data Report { series: Series, trials: Grid, candidates: List<Candidate>, aliases: List<Alias> }
 
 pub fn Report.text(self) -> Text {
@@ -39,19 +40,36 @@ fn Report.ranking(self) -> Text {
 
 fn Report.flags(self, index: Int) -> Text {
   var flags = List<Text>()
-  partners = aliases.partners(@aliases, index).map(partner => rank(partner))
-  if not partners.is_empty() { flags.push("possible alias of {partners.join(", ")}") }
+  partners = aliases.partners(@aliases, index)
+  listed = partners.filter(partner => @is_listed(partner)).map(partner => rank(partner))
+  if not listed.is_empty() { flags.push("possible alias of {listed.join(", ")}") }
+  if listed.size < partners.size { flags.push("possible alias of an unlisted peak") }
   if @candidates[index].is_at_edge { flags.push("edge of range") }
   flags.join("; ")
 }
 
+fn Report.is_listed(self, index: Int) -> Bool { index < @candidates.size }
+
 fn Report.alias_details(self) -> Text {
-  if @aliases.is_empty() {
+  // The first of a pair ranks higher, so it's listed if either is.
+  flagged = @aliases.filter(alias => @is_listed(alias.first))
+  if flagged.is_empty() {
     return "No two of these candidates are a strong rhythm of the observation times apart.\n"
   }
 
+  listed = flagged.filter(alias => @is_listed(alias.second))
+  var text = describe_pairs(listed)
+  if listed.size < flagged.size {
+    text.add("Use --top {aliases.min_compared} to see the unlisted peaks.\n")
+  }
+
+  text
+}
+
+fn describe_pairs(pairs: [Alias]) -> Text {
+  if pairs.is_empty() { return "" }
   var text = "Possible aliases (either one of a pair may be an echo of the observing schedule):\n"
-  for alias in @aliases.sorted_by(each => (each.first, each.second)) {
+  for alias in pairs.sorted_by(each => (each.first, each.second)) {
     rhythm = alias.echo.rhythm
     text.add("  {rank(alias.first)} and {rank(alias.second)} {alias.echo.relation.verb} about ")
     text.add("{rounded(rhythm.frequency, 4)} cycles/day, ")
