@@ -388,6 +388,29 @@ test "a short list shows its own pairs, and then points to the unlisted peaks" w
   })
 }
 
+test "a fit that swings more than the star was seen to is flagged" with scenarios {
+  with_tool(() => {
+    write_star(
+      [(2460000.351, 10.07), (2460000.399, 10.1), (2460000.453, 10.13), (2460000.469, 10.22)]
+        + [(2460002.319, 10.14), (2460002.39, 10.09), (2460002.43, 10.15), (2460002.458, 10.18)],
+      uncertainty: 0.03,
+    )
+
+    expect run_command("find star.csv --min-period 0.8 --max-period 1.2") == CommandResult {
+      stdout: """
+        Measurements: 8 over 2.107 days
+        Searched:     periods from 0.8 to 1.2 days, at 10 frequencies
+
+        Rank  Period (days)  Cycles/day  Power   Amplitude  Flags
+          #1  0.99759462     1.0024112   0.8335  0.758      amplitude beyond the data
+
+        No two of these candidates are a strong rhythm of the observation times apart.
+
+        """,
+    }
+  })
+}
+
 // Each of a sighting's numbers has just two values, so that many sightings are alike. The last
 // field only changes how a brightness of 0 is written.
 data Sighting { is_late: Bool, is_bright: Bool, is_precise: Bool, is_signed: Bool }
