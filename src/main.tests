@@ -505,6 +505,7 @@ data Listed {
   period: F64,
   frequency: F64,
   power: F64,
+  amplitude: F64,
   partners: List<Int>,
   other_flags: List<Text>,
 }
@@ -524,6 +525,7 @@ fn read_ranking(report: Str) -> List<Listed> {
       period: number_in(line, 1),
       frequency: number_in(line, 2),
       power: number_in(line, 3),
+      amplitude: number_in(line, 4),
       partners: flagged.words()
         .map(rank => rank.trim_chars(rank_marks).to_int() else panic("a rank")),
       other_flags: flags.split_text("; ")
@@ -620,6 +622,31 @@ test "a short list flags each candidate that the list of five does" (
     expect report.contains("Use --top 5 to see the unlisted peaks.") == has_unlisted
     expect report.contains("No two of these") == (pairs == 0 and not has_unlisted)
     expect report.contains("still rising") == report.contains("edge of range")
+  })
+}
+
+// Bunched times see only a part of a slow wave, so many of these amplitudes are beyond the data.
+test "a candidate is flagged just if it's at an edge, or its amplitude is beyond the data" (
+  campaign: Campaign,
+  seed: u16,
+  top: Top,
+  level: i8,
+) with scenarios {
+  with_tool(() => {
+    star = with_noise(wave(campaign.times(seed), period: 1.0), seed)
+      .map(each => Measurement { ..each, brightness: each.brightness + F64(level) })
+    write_curve("star.csv", "bjd", star)
+    levels = star.map(each => each.brightness).sorted_by(brightness => brightness)
+    seen = levels[levels.size - 1] - levels[0]
+    report = run_command("find star.csv --min-period 0.97 --max-period 1.02 --top {top}").stdout
+    for each in read_ranking(report) {
+      // The amplitude is printed to three digits.
+      if not each.amplitude.is_near(seen, 0.005 * seen) {
+        expect each.other_flags.has("amplitude beyond the data") == (each.amplitude > seen)
+      }
+
+      expect each.other_flags.has("edge of range") == [0.97, 1.02].has(each.period)
+    }
   })
 }
 
