@@ -17,9 +17,6 @@
   precise as the other 99, every frequency has a weighted strength near 0.9, and every pair is
   flagged, even on random times. The alternative is a threshold that rises as fewer measurements
   carry the weight, which could drop real flags from small data sets.
-- **Should a fit with an absurd amplitude be ranked like any other?** We say yes. On made-up stars
-  seen at the same half hour each night, 4% got a best candidate whose amplitude was over five times
-  the range that was seen, and from two nights, 20%. The alternative is a flag, or a lower rank.
 
 ## Rules that must always hold
 1. Each of my timestamps is corrected exactly once: a file that's marked as corrected keeps its
@@ -65,6 +62,8 @@
 - Of candidates whose powers agree to six places, the longer period comes first.
 - If the power is still rising at an end of the range, that end is a candidate, and is flagged
   "edge of range". So is an end that's within 0.2/span of a top, and within 1e-7 of its power.
+- A candidate is flagged "amplitude beyond the data" if its amplitude, before it's rounded for
+  printing, is more than the greatest brightness minus the least, in all the files. Its rank stays.
 - A search stops at periods of 100 times the span, with a warning if `--max-period` asks for more.
 - A rhythm is looked for within 0.5/span of a pair's difference or sum, and has to repeat within the
   span. Its strength is that of the corrected times with or without their weights, whichever is more.

@@ -28,6 +28,15 @@ noise has a best candidate, so be wary of a low one. **Amplitude** is half of th
 **rhythm's strength** is 1 if every measurement was taken at the same point of its cycle. The listed
 candidates are compared with each other, and with the rest of the best five if `--top` is below 5.
 
+A candidate's flags come in this order:
+
+| Flag | Meaning |
+|-|-|
+| `possible alias of #2` | it's a strong rhythm of the observation times from that candidate |
+| `possible alias of an unlisted peak` | the same, for one of the best five that `--top` left out |
+| `edge of range` | the power is still rising where the search ends |
+| `amplitude beyond the data` | its amplitude is more than the greatest brightness minus the least |
+
 | Option of `find` | Default | |
 |-|-|-|
 | `--min-period DAYS` | 0.05 | the shortest period to try |
@@ -108,7 +117,8 @@ a listed one that's as high, or the list is full of ones that are as high. Findi
 their powers is only tested, on scattered times and on times that are bunched into nights and
 seasons: the candidates are the highest peaks of a plain model, a pure wave is fitted perfectly, a
 short list is the start of a longer one, and a slow drift shows at the edge of the range. The search
-samples the periodogram, so nothing rules out a peak between its samples.
+samples the periodogram, so nothing rules out a peak between its samples. The flags for the edge and
+the amplitude are only tested.
 
 **Aliases (5).** Proved: the ranking is asked for five candidates or more, however few are listed,
 and all that it returns are compared. Two candidates are paired if the spectral window of the times is strong at the

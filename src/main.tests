@@ -250,7 +250,7 @@ test "a star that only fades gets no period, however long --max-period is" with 
     write_curve("star.csv", "bjd", fading_star())
     expect run_command("find star.csv --max-period {longest}").stdout
       .lines()[4]
-      .ends_with("edge of range")
+      .ends_with("  edge of range; amplitude beyond the data")
   })
 }
 

@@ -33,7 +33,8 @@ pub data Sweep { powers: List<F64>, dips: List<Int> }
 // from the weighted mean, in units of `scale`.
 pub type Series {
   pub readonly points: List<Point>,
-  pub readonly span: F64,  // the days from the first measurement to the last
+  pub readonly span: F64,              // the days from the first measurement to the last
+  pub readonly brightness_range: F64,  // the greatest brightness minus the least
   pub readonly total_weight: F64,
   origin: Measurement,  // the most precise one
   mean: F64,            // how far the weighted mean is above the origin, in units of `scale`
@@ -103,6 +104,7 @@ pub fn Series.new(corrected: Corrected) -> Series {
   Series {
     points,
     span: times[times.size - 1] - times[0],
+    brightness_range: brightness_range(all),
     total_weight,
     origin,
     mean,
@@ -110,6 +112,13 @@ pub fn Series.new(corrected: Corrected) -> Series {
     variance: math.sum_of(points, point => point.weight * point.residual.powi(2)) / total_weight,
     noise_floor: min_wave_variance * other_weight / total_weight,
   }
+}
+
+fn brightness_range(measurements: [Measurement]) -> F64 {
+  brightnesses = measurements.map(each => each.brightness)
+  (some(least), some(greatest)) =
+    (brightnesses.min(), brightnesses.max()) else panic("there are measurements")
+  greatest - least
 }
 
 fn farthest_from(level: Brightness, measurements: [Measurement]) -> F64 {

@@ -39,12 +39,14 @@ fn Report.ranking(self) -> Text {
 }
 
 fn Report.flags(self, index: Int) -> Text {
+  candidate = @candidates[index]
   var flags = List<Text>()
   partners = aliases.partners(@aliases, index)
   listed = partners.filter(partner => @is_listed(partner)).map(partner => rank(partner))
   if not listed.is_empty() { flags.push("possible alias of {listed.join(", ")}") }
   if listed.size < partners.size { flags.push("possible alias of an unlisted peak") }
-  if @candidates[index].is_at_edge { flags.push("edge of range") }
+  if candidate.is_at_edge { flags.push("edge of range") }
+  if candidate.amplitude > @series.brightness_range { flags.push("amplitude beyond the data") }
   flags.join("; ")
 }
 
