@@ -343,6 +343,49 @@ test "a rhythm of 0.31 is strong by default, and an alias is flagged at the edge
   })
 }
 
+test "a rhythm of 0.2965 isn't strong by default" with scenarios {
+  with_tool(() => {
+    write_star(
+      [
+        (2460001.38, 9.71),
+        (2460002.44, 9.93),
+        (2460003.68, 10.29),
+        (2460006.31, 9.61),
+        (2460008.27, 10.27),
+        (2460010.26, 9.98),
+        (2460012.62, 9.87),
+        (2460013.75, 10.39),
+        (2460014.22, 10.28),
+        (2460015.36, 9.98),
+        (2460017.42, 9.78),
+        (2460018.61, 10.39),
+        (2460022.28, 9.81),
+        (2460025.17, 10.06),
+      ],
+      uncertainty: 0.05,
+    )
+
+    search = "find star.csv --min-period 3.7 --max-period 5.3"
+    expect run_command(search) == CommandResult {
+      stdout: """
+        Measurements: 14 over 23.79 days
+        Searched:     periods from 3.7 to 5.3 days, at 21 frequencies
+
+        Rank  Period (days)  Cycles/day  Power   Amplitude  Flags
+          #1  5.0347661      0.19861896  0.9590  0.359
+          #2  3.7            0.27027027  0.2465  0.205      edge of range
+
+        No two of these candidates are a strong rhythm of the observation times apart.
+
+        The power is still rising at an edge of the range. Try a wider --min-period or --max-period.
+
+        """,
+    }
+
+    expect run_command("{search} --min-rhythm 0.2964").stdout.contains("possible alias of #2")
+  })
+}
+
 // A wave of 0.3 cycles a day, seen at the same time each day. Those of 0.7 and 1.3 fit as well.
 fn write_daily_star() {
   cycle = [10.0, 10.476, 9.706, 9.706, 10.476, 10.0, 9.524, 10.294, 10.294, 9.524]
