@@ -8,15 +8,17 @@ fn pairs(
   frequencies: [F64],
   threshold: Threshold = 0.3,
 ) -> List<(Int, Int, Relation)> {
-  found = frequencies.map(frequency => Candidate {
+  find(series_of(wave(times, period: 2.5)), candidates_at(frequencies), threshold)
+    .map(alias => (Int(alias.first), Int(alias.second), alias.echo.relation))
+}
+
+fn candidates_at(frequencies: [F64]) -> List<Candidate> {
+  frequencies.map(frequency => Candidate {
     frequency,
     power: 0.5,
     amplitude: 1.0,
     is_at_edge: false,
   })
-
-  find(series_of(wave(times, period: 2.5)), found, threshold)
-    .map(alias => (Int(alias.first), Int(alias.second), alias.echo.relation))
 }
 
 test "candidates that are whole cycles a day apart are aliases on a nightly schedule" {
@@ -63,6 +65,32 @@ test "a pair is flagged if a plain model's rhythm only just reaches the threshol
   apart = F64(cycles) + F64(offset) / 256.0 / F64(campaign.days)
   strength = model_strength_near(wave(times, period: 2.5), apart) else panic("it repeats")
   expect pairs(times, [0.3, 0.3 + apart], threshold: min(strength, 1.0)) == [(0, 1, :difference)]
+}
+
+// The threshold is tried on both sides, so no margin can pass for measuring well. With no campaign,
+// the times are scattered. The pair is up to four peaks from a whole number of cycles a day apart.
+test "a pair is flagged at its strongest rhythm's strength, and not at a millionth more" (
+  campaign: Campaign?,
+  seed: u16,
+  cycles: Cycles,
+  offset: i8,
+  is_near_zero: Bool,
+) {
+  times = campaign?.times(seed) else random_times(14, 25.0, seed)
+  star = with_noise(wave(times, period: 2.5), seed)
+  series = series_of(star)
+  whole = if is_near_zero { 0.0 } else { F64(cycles) }
+  (low, high) = (0.3, 0.3 + (whole + (F64(offset) + 0.3) / 32.0 / series.span).abs())
+  strongest = max(
+    model_strength_near(star, high - low) else 0.0,
+    model_strength_near(star, high + low) else 0.0,
+  )
+
+  found = candidates_at([low, high])
+  if Threshold.of(strongest) is some(reached) { expect find(series, found, reached).size == 1 }
+  if Threshold.of(strongest + 1.001e-6) is some(above) {
+    expect find(series, found, above).is_empty()
+  }
 }
 
 type Thousandths = Int where 150 <= it <= 350

@@ -611,8 +611,8 @@ test "the printed report flags just the pairs that a plain model finds a strong 
         is_flagged = own.partners.has(j + 1)
         expect is_flagged == other.partners.has(i + 1)
 
-        // A strength is measured to within 0.005, so one that's closer than that may go either way.
-        if not max(apart, mirrored).is_near(threshold, 0.005) {
+        // The frequencies are printed to eight digits, which can move a strength by this much.
+        if not max(apart, mirrored).is_near(threshold, 2e-5) {
           expect is_flagged == (max(apart, mirrored) > threshold)
         }
 
@@ -622,7 +622,7 @@ test "the printed report flags just the pairs that a plain model finds a strong 
             else panic("a flagged pair is explained")
           strength = if detail.contains("differ by") { apart } else { mirrored }
           expect number_in(detail, detail.words().count() - 1).is_near(strength, 0.01)
-          expect strength > threshold - 0.005
+          expect strength > threshold - 2e-5
         }
       }
 

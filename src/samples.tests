@@ -84,29 +84,57 @@ fn without(values: [F64], term: [F64]) -> List<F64> {
   List.filled_by(values.size, i => values[i] - share * term[i])
 }
 
-// A rhythm's strength, from how well each two times agree in phase. The real code adds up the
-// phases themselves.
+// A rhythm's strength, with or without the weights.
 pub fn model_strength(measurements: [Measurement], frequency: F64) -> F64 {
-  var plain = 0.0, weighted = 0.0, total_weight = 0.0
+  max(agreement(measurements, frequency), agreement(unweighted(measurements), frequency))
+}
+
+fn unweighted(measurements: [Measurement]) -> List<Measurement> {
+  measurements.map(each => Measurement { ..each, uncertainty: 1.0 })
+}
+
+// How well each two times agree in phase. The real code adds up the phases themselves.
+fn agreement(measurements: [Measurement], frequency: F64) -> F64 {
+  var total = 0.0, total_weight = 0.0
   for a in measurements {
     for b in measurements {
-      agreement = (tau * frequency * (a.time - b.time)).cos()
       weight = (a.uncertainty * b.uncertainty).powi(-2)
-      plain += agreement
-      weighted += weight * agreement
+      total += weight * (tau * frequency * (a.time - b.time)).cos()
       total_weight += weight
     }
   }
 
-  max(plain / F64(measurements.size).powi(2), weighted / total_weight).sqrt()
+  (total / total_weight).sqrt()
 }
 
 // The strongest rhythm within half a peak of the frequency that repeats within the span, or none if
-// there's no such rhythm. This looks at it more closely than the real code does.
+// there's no such rhythm. It's good to 1e-8.
 pub fn model_strength_near(measurements: [Measurement], frequency: F64) -> F64? {
   times = measurements.map(each => each.time)
   span = (try times.max()) - (try times.min())
   (low, high) = (max(frequency - 0.5 / span, 1.0 / span), frequency + 0.5 / span)
   if high < low { return none }
-  List.filled_by(48, i => model_strength(measurements, low + (high - low) * F64(i) / 47.0)).max()
+  max(best_agreement(measurements, low, high), best_agreement(unweighted(measurements), low, high))
+}
+
+// Climbs from each sample that tops its neighbors, in ever shorter steps.
+fn best_agreement(measurements: [Measurement], low: F64, high: F64) -> F64 {
+  step = (high - low) / 31.0
+  samples = List.filled_by(32, i => agreement(measurements, low + step * F64(i)))
+  var best = 0.0
+  for i, sample in samples {
+    if samples[max(i - 1, 0)..min(i + 2, 32)].any(other => other > sample) { continue }
+    var top = (sample, low + step * F64(i))
+    for halvings in 1..=9 {
+      reach = step / 2.0.powi(halvings)
+      for trial in [max(top.1 - reach, low), min(top.1 + reach, high)] {
+        strength = agreement(measurements, trial)
+        if strength > top.0 { top = (strength, trial) }
+      }
+    }
+
+    best = max(best, top.0)
+  }
+
+  best
 }
