@@ -28,6 +28,7 @@
    the best five, is flagged as a possible alias.
 6. None of my measurements is dropped in silence. A row that can't be used stops the run, and one
    that begins with `#` is skipped with a warning.
+7. No pair is flagged for a rhythm that's over a millionth below my threshold.
 
 ## Other rules that a user would notice
 - A file with both `jd` and `bjd` counts as corrected, and its `bjd` is used. A file with only
@@ -67,4 +68,5 @@
 - A search stops at periods of 100 times the span, with a warning if `--max-period` asks for more.
 - A rhythm is looked for within 0.5/span of a pair's difference or sum, and has to repeat within the
   span. Its strength is that of the corrected times with or without their weights, whichever is more.
-  It can be measured up to 0.004 too low, so one within 0.004 of `--min-rhythm` counts as strong.
+  One that's within half a millionth of `--min-rhythm` may count as strong. The strength that's
+  printed can be up to 0.004 below the rhythm's top.

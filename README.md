@@ -120,11 +120,12 @@ short list is the start of a longer one, and a slow drift shows at the edge of t
 samples the periodogram, so nothing rules out a peak between its samples. The flags for the edge and
 the amplitude are only tested.
 
-**Aliases (5).** Proved: the ranking is asked for five candidates or more, however few are listed,
-and all that it returns are compared. Two candidates are paired if the spectral window of the times is strong at the
-difference or the sum of their frequencies, so long as that repeats within the span. They're paired
-exactly when the rhythm that's measured near one of those is strong, or within 0.004 of it, and a
-measured strength is always the window's at the rhythm's frequency. A candidate's partners are just
-those that it's paired with. Only tested, against a plain model: that the measured rhythm is the
-strongest within half a peak, the span and the total weight that go into it, and the flags in the
-printed report.
+**Aliases (5, 7).** Proved: the ranking is asked for five candidates or more, however few are listed,
+and all that it returns are compared. Two candidates are paired if the spectral window of the times
+is strong at the difference or the sum of their frequencies, so long as that repeats within the span.
+They're paired exactly when the rhythm that's measured near one of those is strong, to half a
+millionth. The rhythm that's given for a pair has the window's strength at its frequency, and that's
+at most a millionth below the threshold. A candidate's partners are just those that it's paired with.
+Only tested, against a plain model: that a strong rhythm is found anywhere within half a peak and
+nowhere else, even if it only just reaches the threshold, the span and the total weight that go into
+it, and the flags in the printed report, for a short list too.

@@ -29,11 +29,14 @@ pub fn find(series: Series, found: [Candidate], threshold: Threshold) -> List<Al
     }
   }
 
-  // No pair is flagged without a rhythm that's within 0.004 of strong.
+  // No pair is flagged without a strong rhythm.
   claim every alias in result {
     alias.first < alias.second < found.size
       and are_linked(series, found[alias.first], found[alias.second], threshold)
   }
+
+  // The rhythm that's given for a pair is really there, and really strong.
+  claim every alias in result { is_really_strong(series, alias.echo.rhythm, threshold) }
 
   // Whatever the search for rhythms does, a pair is flagged if the schedule's own window is strong
   // at its difference or its sum.
@@ -67,6 +70,7 @@ pub fn find(series: Series, found: [Candidate], threshold: Threshold) -> List<Al
 fn echo_between(series: Series, a: Candidate, b: Candidate, threshold: Threshold) -> Echo? {
   claim (result is not none) == are_linked(series, a, b, threshold)
   claim if is_in_window(series, a, b, threshold) { result is not none }
+  claim if result is some(echo) { is_really_strong(series, echo.rhythm, threshold) }
 
   if strong_rhythm(series, (a.frequency - b.frequency).abs(), threshold) is some(rhythm) {
     return Echo { relation: :difference, rhythm }
@@ -75,13 +79,13 @@ fn echo_between(series: Series, a: Candidate, b: Candidate, threshold: Threshold
   Echo { relation: :sum, rhythm: try strong_rhythm(series, a.frequency + b.frequency, threshold) }
 }
 
-// A strength can be measured a little low, and a needless flag does less harm than a missing one.
 fn strong_rhythm(series: Series, frequency: F64, threshold: Threshold) -> Rhythm? {
-  claim (result is not none) == is_strong(schedule.rhythm_near(series, frequency), threshold)
+  claim (result is not none) == has_strong_near(series, frequency, threshold)
   claim if is_strong_at(series, frequency, threshold) { result is not none }
+  claim if result is some(rhythm) { is_really_strong(series, rhythm, threshold) }
 
-  rhythm = try schedule.rhythm_near(series, frequency)
-  if rhythm.strength >= threshold - schedule.max_shortfall { rhythm } else { none }
+  rhythm = try schedule.rhythm_near(series, frequency, threshold)
+  if rhythm.reaches(threshold) { rhythm } else { none }
 }
 
 // Returns the positions of the candidates that this one may be an alias of.
@@ -103,8 +107,8 @@ pub fn partners(aliases: [Alias], index: Int) -> List<Int> {
 }
 
 spec fn are_linked(series: Series, a: Candidate, b: Candidate, threshold: F64) -> Bool {
-  is_strong(schedule.rhythm_near(series, (a.frequency - b.frequency).abs()), threshold)
-    or is_strong(schedule.rhythm_near(series, a.frequency + b.frequency), threshold)
+  has_strong_near(series, (a.frequency - b.frequency).abs(), threshold)
+    or has_strong_near(series, a.frequency + b.frequency, threshold)
 }
 
 spec fn is_in_window(series: Series, a: Candidate, b: Candidate, threshold: F64) -> Bool {
@@ -116,8 +120,15 @@ spec fn is_strong_at(series: Series, frequency: F64, threshold: F64) -> Bool {
   schedule.is_fast_enough(series, frequency) and schedule.window(series, frequency) >= threshold
 }
 
-spec fn is_strong(rhythm: Rhythm?, threshold: F64) -> Bool {
-  rhythm is some(found) and found.strength >= threshold - 0.004
+// The margin allows for rounding.
+spec fn has_strong_near(series: Series, frequency: F64, threshold: F64) -> Bool {
+  schedule.rhythm_near(series, frequency, threshold) is some(found)
+    and found.strength >= threshold - 5e-7
+}
+
+// A millionth is the most that the user allows for rounding.
+spec fn is_really_strong(series: Series, rhythm: Rhythm, threshold: F64) -> Bool {
+  schedule.is_real(series, rhythm) and rhythm.strength >= threshold - 1e-6
 }
 
 spec fn has_pair(aliases: [Alias], first: Int, second: Int) -> Bool {

@@ -1,5 +1,5 @@
 // Measures the rhythms in the observation times, by their spectral window.
-import math { tau }
+import math { pi, tau }
 import ./periodogram { Series }
 import ./sums { Point }
 
@@ -8,29 +8,63 @@ import ./sums { Point }
 pub data Rhythm { frequency: F64, strength: F64 }
 
 // Noise and neighboring peaks shift a candidate a little, so a rhythm is looked for up to half a
-// peak's width to each side, in steps that lose under `max_shortfall` of its strength.
+// peak's width to each side, in steps that lose under 0.004 of its strength.
 const steps_per_side = 10
-pub const max_shortfall = 0.004
+
+// A strength may be this far below a threshold and still reach it. Rounding errors are far smaller.
+const rounding = 5e-7
+
+pub fn Rhythm.reaches(self, threshold: F64) -> Bool { @strength >= threshold - rounding }
 
 // Returns the strongest rhythm near the frequency, or none if that's too slow for any. Anything
-// slower than one cycle over the whole span never repeats, so it isn't a rhythm.
-pub fn rhythm_near(series: Series, frequency: F64) -> Rhythm? {
+// slower than one cycle over the whole span never repeats, so it isn't a rhythm. It only looks
+// between its steps as far as it takes to tell whether one reaches the threshold.
+pub fn rhythm_near(series: Series, frequency: F64, threshold: F64) -> Rhythm? {
   // A rhythm at the frequency itself is never missed, or reported as weaker than it is.
   claim if is_fast_enough(series, frequency) {
     result is some(rhythm) and is_at_least(rhythm.strength, window(series, frequency))
   }
 
   // A rhythm is never made up. It repeats within the span, and has the strength that's reported.
-  claim if result is some(rhythm) {
-    rhythm.frequency >= 1.0 / series.span
-      and identical(rhythm.strength, window(series, rhythm.frequency))
+  claim if result is some(rhythm) { is_real(series, rhythm) }
+
+  samples = trials_near(series, frequency).map(trial => rhythm_at(series, trial))
+  best = try samples.max_by(rhythm => rhythm.strength)
+  if best.reaches(threshold) { return best }
+  for i in 1..samples.size {
+    if reaching_between(series, samples[i - 1], samples[i], threshold) is some(top) { return top }
   }
 
-  trials_near(series, frequency)
-    .map(trial => Rhythm { frequency: trial, strength: strength(series, trial) })
-    .max_by(rhythm => rhythm.strength)
+  best
 }
 
+// Halves the gap between two rhythms that fall short, for as long as it could hide one that
+// doesn't.
+fn reaching_between(series: Series, low: Rhythm, high: Rhythm, threshold: F64) -> Rhythm? {
+  claim if result is some(rhythm) and low.frequency >= 1.0 / series.span { is_real(series, rhythm) }
+
+  claim if result is some(rhythm) { rhythm.reaches(threshold) }
+
+  // Every time is within half the span of the run's middle, so no top of the window bends faster
+  // than cos(pi * span * frequency) does. That limits how far it can rise above the gap's two ends.
+  gap = high.frequency - low.frequency
+  highest = max(low.strength, high.strength) + (pi * (gap * series.span)).powi(2) / 8.0
+
+  // This allows for less rounding than `reaches`, so a small enough gap always ends the search.
+  may_reach = highest >= threshold - rounding / 2.0
+  halfway = low.frequency + gap / 2.0
+  if not (may_reach and low.frequency < halfway < high.frequency) { return none }
+  middle = rhythm_at(series, halfway)
+  if middle.reaches(threshold) { return middle }
+  reaching_between(series, low, middle, threshold)
+    else reaching_between(series, middle, high, threshold)
+}
+
+fn rhythm_at(series: Series, frequency: F64) -> Rhythm {
+  Rhythm { frequency, strength: strength(series, frequency) }
+}
+
+// Returns them in rising order.
 fn trials_near(series: Series, frequency: F64) -> List<F64> {
   claim every trial in result { trial >= 1.0 / series.span }
   claim if is_fast_enough(series, frequency) {
@@ -42,7 +76,7 @@ fn trials_near(series: Series, frequency: F64) -> List<F64> {
     List.filled_by(2 * steps_per_side + 1, i => shifted(series, frequency, i - steps_per_side))
   prove if is_fast_enough(series, frequency) { identical(steps[steps_per_side], frequency) }
   var trials = steps.filter(trial => trial >= slowest)
-  if 0 < trials.size < steps.size { trials.push(slowest) }
+  if 0 < trials.size < steps.size { trials.insert(0, slowest) }
   trials
 }
 
@@ -97,6 +131,12 @@ spec fn weighted_phase_sum(points: [Point], frequency: F64) -> (F64, F64) {
   (x, y) = weighted_phase_sum(points[..points.size - 1], frequency)
   phase = tau * (frequency * last.time)
   (x + last.weight * phase.cos(), y + last.weight * phase.sin())
+}
+
+// It repeats within the span, and its strength is the window's.
+pub spec fn is_real(series: Series, rhythm: Rhythm) -> Bool {
+  rhythm.frequency >= 1.0 / series.span
+    and identical(rhythm.strength, window(series, rhythm.frequency))
 }
 
 // This asks nothing if `floor` isn't a number.

@@ -4,13 +4,13 @@ import ./samples {
 }
 
 fn strength_near(series: Series, frequency: F64) -> F64 {
-  rhythm = rhythm_near(series, frequency) else panic("it's fast enough to be a rhythm")
+  rhythm = rhythm_near(series, frequency, 0.3) else panic("it's fast enough to be a rhythm")
   rhythm.strength
 }
 
 test "a nightly schedule has a rhythm of a day, which is found from half a peak away" {
   series = series_of(wave(nightly_times(100, seed: 1), period: 2.5))
-  rhythm = rhythm_near(series, each(0.9955, 1.0, 1.0045)) else panic("it's a rhythm")
+  rhythm = rhythm_near(series, each(0.9955, 1.0, 1.0045), 0.3) else panic("it's a rhythm")
   expect rhythm.frequency.is_near(1.0, 0.001)
   expect rhythm.strength.is_near(0.9, 0.03)  // Times within six hours give sinc(pi / 4).
   expect strength_near(series, each(0.5, 0.985, 1.015)) < 0.25
@@ -23,7 +23,7 @@ test "a schedule of six-month seasons has a rhythm of a year" {
 
 test "an unbroken run has no strong rhythm, even beside zero" {
   series = series_of(wave(List.filled_by(500, i => F64(i) / 50.0), period: 2.5))
-  expect rhythm_near(series, 0.04) is none
+  expect rhythm_near(series, 0.04, 0.3) is none
   expect strength_near(series, each(0.06, 0.1, 0.143, 1.0)) < 0.22
 }
 
@@ -57,7 +57,7 @@ test "a rhythm is as strong as a plain model says, and none nearby is stronger" 
   series = series_of(measurements)
   frequency = (F64(cycles) + (F64(offset) + 0.3) / 42.0 / series.span).abs()
   strongest = model_strength_near(measurements, frequency)
-  rhythm = rhythm_near(series, frequency) else {
+  rhythm = rhythm_near(series, frequency, 0.3) else {
     expect strongest is none
     return
   }
