@@ -1,22 +1,7 @@
 # Notes
 
 ## Open questions about the spec
-- **How is a file marked as corrected?** By the name of its time column: `bjd` is corrected and `jd`
-  isn't. A file has to have one of them, so a forgotten or misspelled mark can't cause a second
-  correction.
-- **How strong is a "strong rhythm"?** We say 0.3 by default, on a scale where 1 means that every
-  measurement was taken at the same point of the rhythm. That's above the 0.22 that an unbroken run
-  shows just because it starts and ends.
-- **Do mirror images count as aliases?** A nightly schedule echoes 0.3 cycles a day at 1.3, and just
-  as loudly at 0.7. The spec names only the difference, but we flag a pair whose frequencies add up
-  to a strong rhythm too.
-- **Is a row that begins with `#` always a comment?** We say yes, so that a measurement can be
-  commented out. A row whose first cell is a label such as `#12`, or a spreadsheet's `#N/A`, is then
-  skipped too, so skipped measurements get a warning. The alternative is to refuse the file.
-- **Does a rhythm have to stand out from chance?** We say no. So if one measurement is 30 times as
-  precise as the other 99, every frequency has a weighted strength near 0.9, and every pair is
-  flagged, even on random times. The alternative is a threshold that rises as fewer measurements
-  carry the weight, which could drop real flags from small data sets.
+None.
 
 ## Rules that must always hold
 1. Each of my timestamps is corrected exactly once: a file that's marked as corrected keeps its
@@ -31,8 +16,11 @@
 7. No pair is flagged for a rhythm that's over a millionth below my threshold.
 
 ## Other rules that a user would notice
-- A file with both `jd` and `bjd` counts as corrected, and its `bjd` is used. A file with only
-  heliocentric times (`hjd`) is refused.
+- The `bjd` column is the mark of a corrected file. A file with both `jd` and `bjd` counts as
+  corrected, and its `bjd` is used. A file with neither, as with only heliocentric times (`hjd`), is
+  refused.
+- A row that begins with `#` is skipped with a warning, even if that's a label such as `#12` or a
+  spreadsheet's `#N/A`.
 - A quoted cell may run over several lines, but a row is refused if two of its lines each have enough
   commas or numbers to be a row, or if that cell has three numbers between its commas. Stray quotes,
   such as ditto marks, would otherwise hide the rows between them.
@@ -66,6 +54,9 @@
 - A candidate is flagged "amplitude beyond the data" if its amplitude, before it's rounded for
   printing, is more than the greatest brightness minus the least, in all the files. Its rank stays.
 - A search stops at periods of 100 times the span, with a warning if `--max-period` asks for more.
+- A rhythm of 0.3 is strong by default. It needn't stand out from chance.
+- Mirror images count as aliases, so a pair is flagged if its frequencies add up to a strong rhythm,
+  as 0.3 and 0.7 cycles a day do on a nightly schedule.
 - A rhythm is looked for within 0.5/span of a pair's difference or sum, and has to repeat within the
   span. Its strength is that of the corrected times with or without their weights, whichever is more.
   One that's within half a millionth of `--min-rhythm` may count as strong. The strength that's

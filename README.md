@@ -25,8 +25,10 @@ days:
 
 **Power** is the share of the weighted variation that a sine wave explains, from 0 to 1. Even pure
 noise has a best candidate, so be wary of a low one. **Amplitude** is half of the wave's range. A
-**rhythm's strength** is 1 if every measurement was taken at the same point of its cycle. The listed
-candidates are compared with each other, and with the rest of the best five if `--top` is below 5.
+**rhythm's strength** is 1 if every measurement was taken at the same point of its cycle. A rhythm
+needn't stand out from chance, so one far more precise measurement can get every pair flagged, even
+on random times. The listed candidates are compared with each other, and with the rest of the best
+five if `--top` is below 5.
 
 A candidate's flags come in this order:
 
@@ -51,7 +53,7 @@ To see the corrected times, or keep them, use `correct`. Its output is marked as
     $ tmp/starperiod find tmp/corrected.csv
 
 The exit code is 1 if the data is refused, 2 for a wrong option or a file that can't be read, and 3
-if the output couldn't be written.
+if the output couldn't be written. Warnings go to standard error, and leave the exit code at 0.
 
 ## Input
 Files are CSV with a header row. Lines that begin with `#`, and other columns, are ignored. You get
