@@ -51,3 +51,18 @@ awk 'BEGIN {
 }' > bunched.csv
 "$PROGRAM" find bunched.csv > report
 expect_best 0.0612345
+
+# Each row of a large file's corrected copy is a repeat.
+observe 150000 36500 0.5 | awk '!seen[$0]++' > many.csv
+"$PROGRAM" correct many.csv --earth earth.csv --ra 0 --dec 0 > copy.csv
+"$PROGRAM" correct many.csv copy.csv --earth earth.csv --ra 0 --dec 0 > both.csv 2> warnings
+rows=$(($(wc -l < many.csv) - 1))
+[ "$(wc -l < both.csv)" -eq $((2 * rows + 1)) ]
+[ "$(wc -l < warnings)" -eq 1 ]
+tr -d , < warnings | grep -q "copy.csv: $rows measurements .* repeat"
+
+# One very precise measurement keeps every rhythm from 2 to 25 millionths below 1. Those are slow to
+# rule out, and none may be flagged.
+{ cat decade.csv; echo 2441000.1,9,0.0000025; } > flat.csv
+"$PROGRAM" find flat.csv --earth earth.csv --ra 0 --dec 0 --min-rhythm 1 > report
+grep -q 'No two of these' report
