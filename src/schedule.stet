@@ -42,7 +42,6 @@ pub fn rhythm_near(series: Series, frequency: F64, threshold: F64) -> Rhythm? {
 // doesn't.
 fn reaching_between(series: Series, low: Rhythm, high: Rhythm, threshold: F64) -> Rhythm? {
   claim if result is some(rhythm) and low.frequency >= 1.0 / series.span { is_real(series, rhythm) }
-
   claim if result is some(rhythm) { rhythm.reaches(threshold) }
 
   // Every time is within half the span of the run's middle, so no top of the window bends faster
