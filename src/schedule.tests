@@ -44,6 +44,14 @@ test "a rhythm that only just repeats within the span is measured in full" {
     .is_near(model_strength(measurements, 1.0 / series.span), 1e-9)
 }
 
+// The top is at 0.102 cycles a day, between the slowest rhythm, 0.1, and the first step, 0.1045.
+test "a top just above the slowest rhythm is found, if it only just reaches the threshold" {
+  measurements = wave([0.0, 0.2, 9.8, 10.0], period: 2.5)
+  threshold = model_strength_near(measurements, 0.0995) else panic("it repeats")
+  rhythm = rhythm_near(series_of(measurements), 0.0995, threshold) else panic("it repeats")
+  expect rhythm.reaches(threshold) and rhythm.frequency.is_near(0.102, 0.0001)
+}
+
 type Cycles = Int where 0 <= it <= 3
 
 // The frequency is within three peaks of a whole number of cycles a day, where the rhythms are.
