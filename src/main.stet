@@ -141,6 +141,11 @@ fn find_periods(corrected: Corrected, search: Search) -> Report {
       and identical(threshold, search.min_rhythm)
   }
 
+  // The report gets every pair that was found.
+  claim if succeeds {
+    last aliases.find(_, _, _) returned linked and identical(result.aliases, linked)
+  }
+
   series = Series.new(corrected) catch e { fail Refused { message: explain_unusable(e) } }
   (shortest, longest) = (search.min_period, search.max_period else series.span)
   trials = grid.for_periods(shortest, longest, series.span) catch e {
