@@ -14,6 +14,10 @@ None.
 6. None of my measurements is dropped in silence. A row that can't be used stops the run, and one
    that begins with `#` is skipped with a warning.
 7. No pair is flagged for a rhythm that's over a millionth below my threshold.
+8. In a fold, every measurement counts in exactly one bin, the one that holds its phase.
+9. Folding the output of `correct`, or of `fold --csv`, gives the same answer as folding the files
+   that it came from.
+10. Trying twice a candidate's period only adds a flag. It changes no rank, number or other flag.
 
 ## Other rules that a user would notice
 - The `bjd` column is the mark of a corrected file. A file with both `jd` and `bjd` counts as
@@ -61,3 +65,21 @@ None.
   span. Its strength is that of the corrected times with or without their weights, whichever is more.
   One that's within half a millionth of `--min-rhythm` may count as strong. The strength that's
   printed can be up to 0.004 below the rhythm's top.
+- A measurement's cycle is the whole number at or below (corrected time − epoch) / period, and its
+  phase is the rest. They're worked out exactly from the numbers' decimal digits, as `correct` would
+  print them, so 0.3 days is three whole periods of 0.1. A phase on a border goes in the later bin.
+- A fold is refused if there are no measurements, or if a time is over a billion periods from the
+  epoch, on either side. One measurement, or a brightness that never changes, is enough.
+- A bin's `*` comes after no dots for the least mean and 40 for the greatest, and in proportion
+  between, going by the means before they're rounded. If all the means print alike, there are no dots.
+  A mean that's 0 but for rounding errors, as that of 0.1, 0.2 and -0.3 is, prints as 0.
+- A phase or a number of dots that's halfway is rounded up, but no phase prints above 0.999999.
+- With `--csv`, `--bins` has no effect, though a bad one is still refused.
+- A period's scatter is the weighted root mean square of what's left after a weighted least-squares
+  fit of a constant and six sine waves, with 1 to 6 cycles in that period. It doesn't depend on the
+  epoch. One of at most a millionth of the greatest brightness minus the least counts, and prints, as 0.
+- The part of that curve that the phases hide almost wholly, so that it varies by under about a
+  millionth of its amplitude, isn't fitted. That goes by the phases alone, whatever their weights.
+- Twice a period fits better if its scatter is under 0.8 times the period's own, before they're
+  rounded. It's only tried with 30 different times or more, over a span of four periods or more, and
+  `find` tries it even if the doubled period is beyond `--max-period`.
