@@ -78,3 +78,19 @@ fn marked_frame(file: Sheet) -> Frame {
     message: "the header needs a column named jd (uncorrected times) or bjd (corrected times)",
   }
 }
+
+// Returns the different times, earliest first.
+pub fn distinct_times(measurements: [Measurement]) -> List<F64> {
+  var times = measurements.map(each => each.time)
+  times.sort_by(time => time)
+  times.dedup()
+  times
+}
+
+// The greatest brightness minus the least.
+pub fn brightness_range(measurements: [Measurement]) -> F64 {
+  brightnesses = measurements.map(each => each.brightness)
+  (some(least), some(greatest)) =
+    (brightnesses.min(), brightnesses.max()) else panic("there are measurements")
+  greatest - least
+}

@@ -80,9 +80,7 @@ pub fn Series.new(corrected: Corrected) -> Series {
   claim if succeeds { 0.0 < result.scale <= 1e26 }
 
   all = corrected.measurements
-  var times = all.map(each => each.time)
-  times.sort_by(time => time)
-  times.dedup()
+  times = light_curve.distinct_times(all)
   if times.size < min_distinct_times { fail Unusable.too_few_times }
 
   origin = all.min_by(each => each.uncertainty) else panic("there are measurements")
@@ -104,7 +102,7 @@ pub fn Series.new(corrected: Corrected) -> Series {
   Series {
     points,
     span: times[times.size - 1] - times[0],
-    brightness_range: brightness_range(all),
+    brightness_range: light_curve.brightness_range(all),
     total_weight,
     origin,
     mean,
@@ -112,13 +110,6 @@ pub fn Series.new(corrected: Corrected) -> Series {
     variance: math.sum_of(points, point => point.weight * point.residual.powi(2)) / total_weight,
     noise_floor: min_wave_variance * other_weight / total_weight,
   }
-}
-
-fn brightness_range(measurements: [Measurement]) -> F64 {
-  brightnesses = measurements.map(each => each.brightness)
-  (some(least), some(greatest)) =
-    (brightnesses.min(), brightnesses.max()) else panic("there are measurements")
-  greatest - least
 }
 
 fn farthest_from(level: Brightness, measurements: [Measurement]) -> F64 {
