@@ -84,6 +84,25 @@ fn without(values: [F64], term: [F64]) -> List<F64> {
   List.filled_by(values.size, i => values[i] - share * term[i])
 }
 
+// What's left after a constant and six waves are projected out, as a weighted root mean square. The
+// phases have to show all six.
+pub fn model_scatter(measurements: [Measurement], period: F64) -> F64 {
+  angle_of = measurements.map(each => tau * (each.time - first_day) / period)
+  ones = measurements.map(each => 1.0 / each.uncertainty)
+  var terms: List<List<F64>> = [ones]
+  for cycles in 1..=6 {
+    for shift in [0.0, tau / 4.0] {
+      var term = List.filled_by(ones.size, i => ones[i] * (F64(cycles) * angle_of[i] + shift).sin())
+      for earlier in terms { term = without(term, earlier) }
+      terms.push(term)
+    }
+  }
+
+  var rest = measurements.map(each => each.brightness / each.uncertainty)
+  for term in terms { rest = without(rest, term) }
+  (math.dot(rest, rest) / math.dot(ones, ones)).sqrt()
+}
+
 // A rhythm's strength, with or without the weights.
 pub fn model_strength(measurements: [Measurement], frequency: F64) -> F64 {
   max(agreement(measurements, frequency), agreement(unweighted(measurements), frequency))
