@@ -7,13 +7,15 @@ import ./periodogram { Series }
 
 pub const first_day = 2_460_000.0
 
-pub fn series_of(measurements: [Measurement]) -> Series {
+pub fn series_of(measurements: [Measurement]) -> Series { Series.new(corrected_of(measurements)) }
+
+pub fn corrected_of(measurements: [Measurement]) -> Corrected {
   var corrected = Corrected.new()
   corrected.add(LightCurve { frame: :barycenter, measurements: copy measurements }, none) catch _ {
     panic("a corrected file is never refused")
   }
 
-  Series.new(corrected)
+  corrected
 }
 
 // Times that have no rhythm, and aren't in order.
@@ -55,6 +57,15 @@ pub fn wave(times: [F64], period: F64, uncertainty: F64 = 0.1) -> List<Measureme
     time,
     brightness: 9.0 + 0.5 * (tau * (time - first_day) / period + 1.0).sin(),
     uncertainty,
+  })
+}
+
+// Two eclipses in each period, which are 0.6 and 0.4 deep, with no noise.
+pub fn binary(times: [F64], period: F64) -> List<Measurement> {
+  times.map(time => {
+    along = (tau * (time - first_day) / period).cos()
+    depth = if along > 0.0 { 0.6 } else { 0.4 }
+    Measurement { time, brightness: 9.0 + depth * along.powi(4), uncertainty: 0.01 }
   })
 }
 
