@@ -29,9 +29,10 @@ pub fn try_each(corrected: Corrected, periods: [Period]) -> List<Verdict> {
   })
 }
 
-// The times are different, and in order.
+// The times are different, and in order. A period at the edge of a search can overflow.
 fn is_enough(times: [F64], period: Period) -> Bool {
   times.size >= min_times
+    and period.is_finite()
     and phase.periods_between(times[0], times[times.size - 1], period).is_at_least(min_periods)
 }
 

@@ -5,6 +5,7 @@ import system
 import ./aliases
 import ./candidates
 import ./correction { Corrected, Geometry }
+import ./doubling
 import ./ephemeris
 import ./grid
 import ./light_curve
@@ -158,7 +159,9 @@ fn find_periods(corrected: Corrected, search: Search) -> Report {
 
   found = candidates.find(series, trials, max(search.top, aliases.min_compared))
   pairs = aliases.find(series, found, search.min_rhythm)
-  Report { series, trials, candidates: copy found.first_items(search.top), aliases: pairs }
+  listed = copy found.first_items(search.top)
+  doublings = doubling.try_each(corrected, listed.map(each => 1.0 / each.frequency))
+  Report { series, trials, candidates: listed, aliases: pairs, doublings }
 }
 
 fn explain_unusable(reason: periodogram.Unusable) -> Text {

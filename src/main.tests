@@ -3,8 +3,8 @@ import math { tau }
 import server/scenarios { CommandResult, run_command, write_file }
 import ./light_curve { Measurement }
 import ./samples {
-  Campaign, first_day, model_power, model_strength_near, nightly_times, random_times, wave,
-  with_noise,
+  Campaign, binary, first_day, model_power, model_scatter, model_strength_near, nightly_times,
+  random_times, wave, with_noise,
 }
 
 // On day 100, Earth is 1 au from the barycenter toward the star that `geometry` names.
@@ -769,5 +769,89 @@ test "a search that can't be made is refused" with scenarios {
     expect is_usage_error("find star.csv --min-period 0", "must be above zero")
     expect is_usage_error("find star.csv --top 0", "must be at least 1")
     expect is_usage_error("find star.csv --min-rhythm 1.5", "must be above 0 and at most 1")
+  })
+}
+
+// An eclipsing binary with a period of 1.3 days.
+const binary_rows = """
+  2460000.193,9.955,0.01 2460000.248,9.813,0.01 2460000.524,10.053,0.01 2460000.704,10.217,0.01
+  2460001.227,10.283,0.02 2460001.644,9.687,0.01 2460002.424,10.007,0.01 2460002.505,10.228,0.01
+  2460002.545,10.314,0.01 2460002.631,10.342,0.02 2460002.803,9.922,0.01 2460003.05,9.852,0.02
+  2460003.328,10.166,0.02 2460003.361,10.098,0.01 2460003.637,9.775,0.02 2460004.156,9.767,0.02
+  2460004.715,9.953,0.01 2460005.984,10.055,0.02 2460006.092,9.765,0.01 2460006.297,9.927,0.01
+  2460007.14,10.229,0.01 2460008.002,9.939,0.02 2460008.436,10.218,0.02 2460008.735,9.725,0.01
+  2460011.199,9.989,0.02 2460011.364,9.691,0.02 2460011.371,9.724,0.02 2460011.51,9.954,0.01
+  2460011.944,9.829,0.02 2460012.603,9.783,0.02 2460012.653,9.726,0.01 2460012.742,9.788,0.01
+  2460013.561,10.196,0.02 2460013.89,9.762,0.01 2460014.751,9.872,0.01 2460014.902,10.216,0.02
+  2460015.083,9.997,0.02 2460015.188,9.742,0.02 2460016.193,10.214,0.02 2460016.628,9.764,0.01
+  2460017.361,9.887,0.01 2460017.713,9.948,0.01 2460017.905,9.716,0.01 2460018.5,9.721,0.02
+  2460019.162,9.694,0.01 2460020.227,10.151,0.02 2460021.104,9.717,0.02 2460021.752,9.703,0.01
+  2460021.771,9.705,0.01 2460022.383,9.719,0.01 2460023.226,10.011,0.01 2460024.285,9.771,0.02
+  2460025.997,10.339,0.02 2460026.381,9.72,0.01 2460026.592,10.184,0.01 2460026.859,9.83,0.02
+  2460026.949,9.704,0.01 2460027.192,10.201,0.02 2460027.628,9.675,0.02 2460027.715,9.779,0.01
+  """
+
+// Writes star.csv, with corrected times. The rows have spaces between them.
+fn write_rows(rows: Str) {
+  write_file("star.csv", "bjd,brightness,uncertainty\n" + rows.words().list().join("\n"))
+}
+
+test "a candidate that's half of a binary's period is flagged, and keeps its rank" with scenarios {
+  with_tool(() => {
+    write_rows(binary_rows)
+    expect run_command("find star.csv --min-period 0.4 --max-period 3 --top 2") == CommandResult {
+      stdout: """
+        Measurements: 60 over 27.522 days
+        Searched:     periods from 0.4 to 3 days, at 598 frequencies
+
+        Rank  Period (days)  Cycles/day  Power   Amplitude  Flags
+          #1  0.64998444     1.5384984   0.9667  0.285      possible alias of an unlisted peak; twice this period (1.2999689) fits better
+          #2  0.43161339     2.3168883   0.2053  0.128
+
+        Use --top 5 to see the unlisted peaks.
+
+        """,
+    }
+  })
+}
+
+// Half of this star's period may be listed at any rank, since a faster wave is added to it.
+test "each listed candidate is flagged just if a plain model fits twice its period better" (
+  seed: u16,
+  tenths: Tenths,
+  top: Top,
+) with scenarios {
+  with_tool(() => {
+    star = binary(random_times(40, 12.0, seed), period: 1.3).map(each => Measurement {
+      ..each,
+      brightness: each.brightness + F64(tenths) / 20.0 * (tau * 5.0 * each.time / 1.3).sin(),
+    })
+
+    write_curve("star.csv", "bjd", star)
+    for each in read_ranking(run_command("find star.csv --min-period 0.2 --top {top}").stdout) {
+      is_flagged = each.other_flags.any(flag => flag.starts_with("twice this period ("))
+      if each.period > span_of(star) / 4.0 {
+        expect not is_flagged
+        continue
+      }
+
+      // The period is printed to eight digits, which can move a scatter a little.
+      (doubled, own) = (model_scatter(star, 2.0 * each.period), model_scatter(star, each.period))
+      if not doubled.is_near(0.8 * own, 1e-5) { expect is_flagged == (doubled < 0.8 * own) }
+    }
+  })
+}
+
+fn span_of(star: [Measurement]) -> F64 {
+  times = star.map(each => each.time).sorted_by(time => time)
+  times[times.size - 1] - times[0]
+}
+
+// The reciprocal of this search's lowest frequency is too large for a float.
+test "a candidate of the longest period that can be asked for isn't doubled" with scenarios {
+  with_tool(() => {
+    write_star(List.filled_by(30, i => (F64(i) * 1e306, F64(i))), uncertainty: 0.1)
+    outcome = run_command("find star.csv --min-period 1e307 --max-period {F64.max_value()}")
+    expect outcome.exit_code == 0 and not outcome.stdout.contains("twice")
   })
 }

@@ -3,11 +3,18 @@ import printf
 import unicode
 import ./aliases { Alias }
 import ./candidates { Candidate }
+import ./doubling { Verdict }
 import ./grid { Grid }
 import ./periodogram { Series }
 
 // An alias's position may be past the end of `candidates`, and is then that of an unlisted peak.
-pub data Report { series: Series, trials: Grid, candidates: List<Candidate>, aliases: List<Alias> }
+pub data Report {
+  series: Series,
+  trials: Grid,
+  candidates: List<Candidate>,
+  aliases: List<Alias>,
+  doublings: List<Verdict>,  // one for each candidate
+}
 
 pub fn Report.text(self) -> Text {
   "{@summary()}\n{@ranking()}\n{@alias_details()}{@edge_note()}"
@@ -47,6 +54,10 @@ fn Report.flags(self, index: Int) -> Text {
   if listed.size < partners.size { flags.push("possible alias of an unlisted peak") }
   if candidate.is_at_edge { flags.push("edge of range") }
   if candidate.amplitude > @series.brightness_range { flags.push("amplitude beyond the data") }
+  if @doublings[index] is :better(_) {
+    flags.push("twice this period ({rounded(2.0 / candidate.frequency, 8)}) fits better")
+  }
+
   flags.join("; ")
 }
 

@@ -1,4 +1,5 @@
 import ./aliases { Echo }
+import ./doubling { Scatters }
 import ./light_curve { Measurement }
 import ./samples { series_of }
 import ./schedule { Rhythm }
@@ -20,6 +21,7 @@ fn report_of(amplitude: F64, pairs: [(Size, Size)]) -> Report {
       is_at_edge: true,
     }),
     aliases: pairs.map(((first, second)) => Alias { first, second, echo }),
+    doublings: [:not_tried, :better(Scatters { doubled: 0.1, own: 0.2 })],
   }
 }
 
@@ -27,6 +29,12 @@ test "the flags come in order: listed aliases, an unlisted peak, the edge and th
   expect report_of(3.5, [(0, 1), (0, 2), (0, 4)]).flags(0)
     == "possible alias of #2; possible alias of an unlisted peak; edge of range; "
       + "amplitude beyond the data"
+}
+
+test "the flag for twice the period comes last" {
+  expect report_of(3.5, [(0, 1)]).flags(1)
+    == "possible alias of #1; edge of range; amplitude beyond the data; "
+      + "twice this period (1.3333333) fits better"
 }
 
 test "an amplitude has to be more than the whole range of brightness to be flagged" {
