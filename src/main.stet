@@ -7,9 +7,12 @@ import ./candidates
 import ./correction { Corrected, Geometry }
 import ./doubling
 import ./ephemeris
+import ./fold { Fold }
+import ./fold_report { FoldReport }
 import ./grid
 import ./light_curve
 import ./periodogram { Series }
+import ./phase
 import ./repeats
 import ./report { Report }
 import ./sky
@@ -28,8 +31,9 @@ data Options {
     "--earth, --ra and --dec have to be given together"
 
 type Command =
-  | find(files: Files, Search)  // print the likeliest periods, and flag possible aliases
-  | correct(files: Files)       // print the measurements with corrected times, and marked as such
+  | find(files: Files, Search)   // print the likeliest periods, and flag possible aliases
+  | fold(files: Files, Folding)  // print the mean brightness at each phase of a period
+  | correct(files: Files)        // print the measurements with corrected times, and marked as such
 
 type Files = List<cli.File> where it.size > 0
 
@@ -47,6 +51,14 @@ Search is cli.Cli {
   max_period as "--max-period DAYS",
   min_rhythm as "--min-rhythm STRENGTH"
 }
+
+data Folding {
+  period: grid.Period,       // the period to fold on
+  epoch: F64?,               // a corrected time at which the phase is 0 (default: the earliest)
+  bins: fold.BinCount = 20,  // how many equal parts to split the phases into, from 2 to 200
+}
+
+Folding is cli.Cli { period as "--period DAYS", epoch as "--epoch BJD" }
 
 Options is cli.Cli {
   earth as "--earth TABLE", ra as "--ra RA", dec as "--dec DEC", command as "COMMAND"
@@ -181,10 +193,32 @@ fn explain_unsearchable(reason: grid.Unsearchable, shortest: F64, span: F64) -> 
   }
 }
 
+fn fold_curve(take corrected: Corrected, folding: Folding) -> Text {
+  folded = Fold.new(corrected, folding.period, folding.epoch)
+  bins = folded.bins(folding.bins)
+  verdict = doubling.try_each(folded.corrected, [folded.period])[0]
+  FoldReport { folded, bins, doubling: verdict }.text()
+}
+
+fn explain_unfoldable(reason: fold.Unfoldable, period: F64) -> Text {
+  match reason {
+    :no_measurements => "there are no measurements to fold"
+    :too_many_cycles(time) =>
+      "bjd {time} is over {phase.max_cycles.with_commas()} cycles of {period} days from the epoch, "
+        + "so look for a mistyped time, --epoch or --period"
+  }
+}
+
 fn run(options: Options) -> Text {
   geometry = read_geometry(options)
   match options.command {
     :find(files, search) => find_periods(read_corrected(files, geometry), search).text()
+    :fold(files, folding) => {
+      corrected = read_corrected(files, geometry)
+      fold_curve(corrected, folding) catch e {
+        fail Refused { message: explain_unfoldable(e, folding.period) }
+      }
+    }
     :correct(files) => read_corrected(files, geometry).to_csv()
   }
 }

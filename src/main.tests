@@ -855,3 +855,185 @@ test "a candidate of the longest period that can be asked for isn't doubled" wit
     expect outcome.exit_code == 0 and not outcome.stdout.contains("twice")
   })
 }
+
+test "a fold's report has a row for each bin, and a phase on a border is in the later one"
+    with scenarios {
+  with_tool(() => {
+    write_rows(
+      "2460004.25,10.2,0.02 2460000.0,10.0,0.01 2460000.5,10.5,0.03 2460002.625,10.6,0.04 "
+        + "2460007.5,10.25,0.05 2460003.875,10.25,0.05 2460006.0,10.3,0.1"
+    )
+    expect run_command("fold star.csv --period 2 --bins 4") == CommandResult {
+      stdout: """
+        Measurements: 7 over 7.5 days
+        Period:       2 days
+        Epoch:        2460000.000000 (bjd)
+
+        Phase  Count  Brightness  Uncertainty  Curve
+        0.000  3      10.0421     0.00891      *
+        0.250  2      10.536      0.024        ........................................*
+        0.500  0
+        0.750  2      10.25       0.0354       .................*
+
+        Twice this period wasn't tried: that needs 30 different times, over four periods or more.
+
+        """,
+    }
+  })
+}
+
+const july_table = "jd,x,y,z\n2460140.0,0.370981,-0.86844622,-0.37651228\n"
+  + "2460141.0,0.3866568,-0.86262523,-0.3739886\n2460142.0,0.40222382,-0.85656135,-0.37135962\n"
+
+const july_nights = "jd,brightness,uncertainty\n2460140.249,7.5,0.02\n2460141.1,7.2,0.02\n"
+
+test "a fold corrects each file by its own mark, and never the epoch" with scenarios {
+  with_tool(() => {
+    write_file("earth.csv", july_table)
+    write_file("nights.csv", july_nights)
+    write_curve("archive.csv", "bjd", [
+      Measurement { time: 2460010.3, brightness: 7.7, uncertainty: 0.04 },
+      Measurement { time: 2460010.2495, brightness: 7.3, uncertainty: 0.02 },
+    ])
+
+    options = "--period 0.5 --epoch 2460000 --bins 2 {rr_lyrae}"
+    expect run_command("fold nights.csv archive.csv {options}") == CommandResult {
+      stdout: """
+        Measurements: 4 over 130.853 days
+        Period:       0.5 days
+        Epoch:        2460000.000000 (bjd)
+
+        Phase  Count  Brightness  Uncertainty  Curve
+        0.000  2      7.25        0.0141       *
+        0.500  2      7.54        0.0179       ........................................*
+
+        Twice this period wasn't tried: that needs 30 different times, over four periods or more.
+
+        """,
+    }
+  })
+}
+
+test "a fold on half of a binary's period suggests the whole" with scenarios {
+  with_tool(() => {
+    write_rows(binary_rows)
+    expect run_command("fold star.csv --period 0.65 --bins 5") == CommandResult {
+      stdout: """
+        Measurements: 60 over 27.522 days
+        Period:       0.65 days
+        Epoch:        2460000.193000 (bjd)
+
+        Phase  Count  Brightness  Uncertainty  Curve
+        0.000  23     9.76756     0.0026       *
+        0.200  11     9.7804      0.00338      .*
+        0.400  9      10.0459     0.00385      .......................*
+        0.600  9      10.2431     0.00436      ........................................*
+        0.800  8      10.0208     0.00485      .....................*
+
+        Twice this period fits better (scatter 0.0104 against 0.0324). Try --period 1.3.
+
+        """,
+    }
+  })
+}
+
+test "a fold on a binary's whole period doesn't suggest twice that" with scenarios {
+  with_tool(() => {
+    write_rows(binary_rows)
+    expect run_command("fold star.csv --period 1.3 --epoch 2460000") == CommandResult {
+      stdout: """
+        Measurements: 60 over 27.522 days
+        Period:       1.3 days
+        Epoch:        2460000.000000 (bjd)
+
+        Phase  Count  Brightness  Uncertainty  Curve
+        0.000  1      10.342      0.02         ........................................*
+        0.050  0
+        0.100  1      9.955       0.01         ................*
+        0.150  5      9.86136     0.00603      ..........*
+        0.200  3      9.719       0.00816      .*
+        0.250  3      9.70033     0.00667      *
+        0.300  3      9.82844     0.00667      ........*
+        0.350  1      9.887       0.01         ............*
+        0.400  2      10.0816     0.00894      ........................*
+        0.450  5      10.2091     0.00603      ................................*
+        0.500  1      10.217      0.01         ................................*
+        0.550  3      10.1182     0.00816      ..........................*
+        0.600  5      9.96773     0.00603      .................*
+        0.650  6      9.7695      0.00577      ....*
+        0.700  8      9.70935     0.00392      .*
+        0.750  3      9.74389     0.00667      ...*
+        0.800  2      9.8575      0.00707      ..........*
+        0.850  3      9.99067     0.00577      ..................*
+        0.900  3      10.2327     0.00816      .................................*
+        0.950  2      10.319      0.00894      .......................................*
+
+        Twice this period isn't clearly better (scatter 0.0102 against 0.0104).
+
+        """,
+    }
+  })
+}
+
+test "a fold that can't be made is refused" with scenarios {
+  with_tool(() => {
+    write_file("earth.csv", july_table)
+    write_file("nights.csv", july_nights + "2460142.5,7.4,0.02\n")
+    expect run_command("fold nights.csv --period 0.5 {rr_lyrae}") == failure(
+      1,
+      "nights.csv: jd 2460142.5 is outside the table of Earth's positions, "
+        + "which runs from 2460140 to 2460142",
+    )
+
+    write_rows("2460010.3,7.7,0.04 2460010.2495,7.3,0.02")
+    expect run_command("fold star.csv --period 0.001 --epoch 0") == failure(
+      1,
+      "bjd 2460010.3 is over 1,000,000,000 cycles of 0.001 days from the epoch, "
+        + "so look for a mistyped time, --epoch or --period",
+    )
+
+    write_rows("")
+    expect run_command("fold star.csv --period 1")
+      == failure(1, "there are no measurements to fold")
+  })
+}
+
+test "a fold needs a period above zero, and bins and an epoch that make sense" with scenarios {
+  with_tool(() => {
+    expect is_usage_error("fold done.csv", "--period")
+    for period in ["0", "-1", "x", "inf", "nan", "1e999"] {
+      expect is_usage_error("fold done.csv --period {period}", "--period")
+    }
+
+    for bins in ["1", "201", "2.5"] {
+      expect is_usage_error("fold done.csv --period 1 --bins {bins}", "--bins")
+    }
+
+    for epoch in ["x", "inf", "nan", "1e999"] {
+      expect is_usage_error("fold done.csv --period 1 --epoch {epoch}", "--epoch")
+    }
+
+    expect run_command("fold done.csv --period 1 --bins 200 --epoch -5").stdout.lines().size == 207
+  })
+}
+
+test "a star that never changes folds flat, with numbers written as in a search" with scenarios {
+  with_tool(() => {
+    write_star(List.filled_by(2400, i => (first_day + F64(i), -0.0)), uncertainty: 0.1)
+    expect run_command("fold star.csv --period 2.000000123 --bins 2 --epoch 2459999.5")
+      == CommandResult {
+        stdout: """
+          Measurements: 2,400 over 2399 days
+          Period:       2.0000001 days
+          Epoch:        2459999.500000 (bjd)
+
+          Phase  Count  Brightness  Uncertainty  Curve
+          0.000  1,200  0           0.00289      *
+          0.500  1,200  0           0.00289      *
+
+          Twice this period isn't clearly better (scatter 0 against 0).
+
+          """,
+      }
+  })
+}

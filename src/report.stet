@@ -100,6 +100,6 @@ fn Report.edge_note(self) -> Text {
 
 fn rank(index: Int) -> Text { "#{index + 1}" }
 
-fn rounded(number: F64, significant_digits: Int) -> Text {
+pub fn rounded(number: F64, significant_digits: Int) -> Text {
   printf.format_double(number, 'g', significant_digits)
 }
