@@ -6,6 +6,8 @@ import ./light_curve { Measurement }
 import ./periodogram
 import ./phase { Place }
 
+const millionths_per_cycle = 1_000_000
+
 pub type BinCount = Int where 2 <= it <= 200, "must be from 2 to 200"
 
 pub type Unfoldable = no_measurements | too_many_cycles(time: F64)
@@ -31,6 +33,21 @@ fn Fold.place(self, time: F64, parts: Int) -> Place {
 
   phase.periods_between(@epoch, time, @period).place(parts)
     else fail Unfoldable.too_many_cycles(time)
+}
+
+// Writes the lines that `correct` does, with the cycle and the phase added.
+pub fn Fold.to_csv(self) -> Text {
+  corrected = @corrected.to_csv()
+  lines = corrected.lines()
+  var text = "{lines[0]},cycle,phase\n"
+  for i, each in @corrected.measurements {
+    // Halves of a millionth are enough to round by. A phase of 1 would belong to the next cycle.
+    place = @place(each.time, 2 * millionths_per_cycle)
+    millionths = min(place.part.ceil_div(2), millionths_per_cycle - 1)
+    text.add("{lines[i + 1]},{place.cycle},0.{millionths.zero_pad(6)}\n")
+  }
+
+  text
 }
 
 // Splits the phases equally, and returns each bin's measurements.

@@ -15,6 +15,18 @@ test "it takes a measurement, and none may be over a billion periods from the ep
   expect Fold.new(at_times([0.0, 3e9, 1.0]), 2.0, none).bins(2) fails :too_many_cycles(_)
 }
 
+test "a phase is rounded to six decimals, but never up to 1" {
+  times = [0.00000049, 0.0000005, 0.2500004, 0.9999985, 0.9999995, -1e-20, 1234.5]
+  expect Fold.new(at_times(times), 1.0, 0.0)
+      .to_csv()
+      .lines()[1..]
+      .map(line => "{line.cut_text(",0.1,").1 else ""}")
+    == [
+      "0,0.000000", "0,0.000001", "0,0.250000", "0,0.999999", "0,0.999999", "-1,0.999999",
+      "1234,0.500000",
+    ]
+}
+
 type Hundredths = Int where 1 <= it <= 400
 
 // The model counts in whole hundredths of a day, and many of these times are on a border.

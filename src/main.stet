@@ -53,9 +53,10 @@ Search is cli.Cli {
 }
 
 data Folding {
-  period: grid.Period,       // the period to fold on
-  epoch: F64?,               // a corrected time at which the phase is 0 (default: the earliest)
+  period: grid.Period,  // the period to fold on
+  epoch: F64?,  // a corrected time at which the phase is 0 (default: the earliest)
   bins: fold.BinCount = 20,  // how many equal parts to split the phases into, from 2 to 200
+  csv: Bool,  // print each measurement with its cycle and phase, in place of the report
 }
 
 Folding is cli.Cli { period as "--period DAYS", epoch as "--epoch BJD" }
@@ -195,6 +196,7 @@ fn explain_unsearchable(reason: grid.Unsearchable, shortest: F64, span: F64) -> 
 
 fn fold_curve(take corrected: Corrected, folding: Folding) -> Text {
   folded = Fold.new(corrected, folding.period, folding.epoch)
+  if folding.csv { return folded.to_csv() }
   bins = folded.bins(folding.bins)
   verdict = doubling.try_each(folded.corrected, [folded.period])[0]
   FoldReport { folded, bins, doubling: verdict }.text()

@@ -1037,3 +1037,88 @@ test "a star that never changes folds flat, with numbers written as in a search"
       }
   })
 }
+
+test "--csv prints each measurement with its cycle and phase" with scenarios {
+  with_tool(() => {
+    write_rows(
+      "2460003.25,10.5,0.02 2460000.5,10.1,0.01 2460004.0,9.9,0.03 "
+        + "2460005.9999999,10.0,0.02 2460002.0,10.2,0.05"
+    )
+    expect run_command("fold star.csv --period 2 --epoch 2460004 --csv") == CommandResult {
+      stdout: """
+        bjd,brightness,uncertainty,cycle,phase
+        2460003.25,10.5,0.02,-1,0.625000
+        2460000.5,10.1,0.01,-2,0.250000
+        2460004,9.9,0.03,0,0.000000
+        2460005.9999999,10,0.02,0,0.999999
+        2460002,10.2,0.05,-1,0.000000
+
+        """,
+    }
+
+    far = run_command("fold star.csv --period 0.001 --epoch 0 --csv")
+    expect far.exit_code == 1 and far.stdout.is_empty() and far.stderr.contains("cycles")
+    write_rows("")
+    expect run_command("fold star.csv --period 2 --epoch 0 --csv")
+      == failure(1, "there are no measurements to fold")
+  })
+}
+
+// The table has a wide gap, and each file has a row that's skipped and one that repeats.
+test "a fold warns as correct does, and is the same on the output of correct or of --csv" (
+  frames: Frames,
+  hundredths: Hundredths,
+  epoch: i16?,
+  bins: fold.BinCount,
+  seed: u16,
+) with scenarios {
+  with_tool(() => {
+    write_file("line.csv", "jd,x,y,z\n{first_day},0,-1,0\n{first_day + 20.0},0,1,0\n")
+    var files = "--earth line.csv --ra 90 --dec 0"
+    for i, frame in frames {
+      star = with_noise(binary(random_times(16, 20.0, Int(seed) + i), period: 0.9), seed)
+      rows = (star + [star[0]]).map(each => "{each.time},{each.brightness},{each.uncertainty}\n")
+      write_file("{i}.csv", "{frame.column},brightness,uncertainty\n#1,2,3\n" + rows.join(""))
+      files.add(" {i}.csv")
+    }
+
+    var options = "--period {F64(hundredths) / 100.0} --bins {bins}"
+    if epoch is some(days) { options.add(" --epoch {first_day + F64(days) / 10.0}") }
+    corrected = run_command("correct {files}")
+    report = run_command("fold {files} {options}")
+    listing = run_command("fold {files} {options} --csv")
+    expect report.exit_code == 0 and report.stderr == corrected.stderr
+    expect listing.exit_code == 0 and listing.stderr == corrected.stderr
+    expect listing.stdout.lines().map(line => line.split(',').list()[..3].join(","))
+      == corrected.stdout.lines().map(line => "{line}")
+
+    // Each printed bin counts the rows whose printed phases it holds, apart from their rounding.
+    phases = listing.stdout.lines()[1..].map(line => number_in(line.cut_last(',').1 else "", 0))
+    var counted = 0.0
+    for i, row in report.stdout.lines()[5..5 + bins] {
+      counted += number_in(row, 1)
+      end = F64(i + 1) / F64(bins)
+      expect F64(phases.count(each => each < end - 1e-6)) <= counted
+      expect counted <= F64(phases.count(each => each < end + 1e-6))
+    }
+
+    expect counted == F64(17 * frames.size)
+
+    for output in [corrected.stdout, listing.stdout] {
+      write_file("again.csv", output)
+      again = "fold again.csv {options} --earth line.csv --ra 90 --dec 0"
+      expect run_command(again).stdout == report.stdout
+      expect run_command("{again} --csv").stdout == listing.stdout
+    }
+  })
+}
+
+test "a time of -0 folds as the output of correct does" with scenarios {
+  with_tool(() => {
+    write_rows("-0.0,-0.0,0.1 0.5,1,0.1")
+    write_file("again.csv", run_command("correct star.csv").stdout)
+    report = run_command("fold star.csv --period 1")
+    expect report.stdout.contains(" 0.000000 (bjd)")
+    expect run_command("fold again.csv --period 1") == report
+  })
+}
