@@ -4,7 +4,7 @@ import ./correction { Corrected }
 import ./grid { Period }
 import ./light_curve { Measurement }
 import ./periodogram
-import ./phase { Place }
+import ./phase { Place, exact }
 
 const millionths_per_cycle = 1_000_000
 
@@ -23,6 +23,13 @@ pub data Mean { brightness: F64, uncertainty: F64 }
 
 // With no epoch, phase 0 is at the earliest time.
 pub fn Fold.new(take corrected: Corrected, period: Period, epoch: F64?) -> Fold {
+  claim succeeds == not (old corrected).measurements.is_empty()
+  claim if succeeds {
+    identical(result.corrected, old corrected) and identical(result.period, period)
+  }
+
+  claim if succeeds and epoch is some(given) { identical(result.epoch, given) }
+
   earliest =
     corrected.measurements.map(each => each.time).min() else fail Unfoldable.no_measurements
   Fold { corrected, period, epoch: epoch else earliest }
@@ -31,8 +38,19 @@ pub fn Fold.new(take corrected: Corrected, period: Period, epoch: F64?) -> Fold 
 fn Fold.place(self, time: F64, parts: Int) -> Place {
   require parts >= 1
 
-  phase.periods_between(@epoch, time, @period).place(parts)
+  claim succeeds == @is_in_reach(time)
+  claim if succeeds {
+    result.holds(exact(time) - exact(@epoch), exact(@period), parts)
+  }
+
+  claim if succeeds {
+    every part in 0..parts { @is_in_bin(time, part, parts) == (part == result.part) }
+  }
+
+  place = phase.periods_between(@epoch, time, @period).place(parts)
     else fail Unfoldable.too_many_cycles(time)
+  proof phase.just_one_part_holds_a_phase(place, exact(time) - exact(@epoch), exact(@period), parts)
+  place
 }
 
 // Writes the lines that `correct` does, with the cycle and the phase added.
@@ -52,8 +70,26 @@ pub fn Fold.to_csv(self) -> Text {
 
 // Splits the phases equally, and returns each bin's measurements.
 pub fn Fold.bins(self, count: BinCount) -> List<List<Measurement>> {
+  claim succeeds == every each in @corrected.measurements { @is_in_reach(each.time) }
+
+  // Each bin has just the measurements whose phases it holds, and none is lost or counted twice.
+  claim if succeeds {
+    result.size == count and every i, bin in result {
+      identical(bin, @corrected.measurements.filter(each => @is_in_bin(each.time, i, count)))
+    }
+  }
+
+  claim if succeeds { result.sum(bin => bin.size) == @corrected.measurements.size }
+
   var bins = List.filled(count, List<Measurement>())
-  for each in @corrected.measurements { bins[@place(each.time, count).part].push(each) }
+  for at, each in @corrected.measurements {
+    invariant bins.size == count and every i, bin in bins {
+      identical(bin, @corrected.measurements[..at].filter(done => @is_in_bin(done.time, i, count)))
+    }
+
+    part = @place(each.time, count).part
+    bins[part].push(each)
+  }
 
   bins
 }
@@ -77,4 +113,12 @@ pub fn mean_of(bin: [Measurement]) -> Mean? {
     brightness: brightness.clamp(least, greatest),
     uncertainty: 1.0 / math.sum(weights).sqrt(),
   }
+}
+
+spec fn Fold.is_in_reach(self, time: F64) -> Bool {
+  (exact(time) - exact(@epoch)).abs() <= 1_000_000_000 * exact(@period)
+}
+
+spec fn Fold.is_in_bin(self, time: F64, bin: Int, count: Int) -> Bool {
+  phase.is_in_part(exact(time) - exact(@epoch), exact(@period), bin, count)
 }

@@ -160,6 +160,12 @@ fn find_periods(corrected: Corrected, search: Search) -> Report {
     last aliases.find(_, _, _) returned linked and identical(result.aliases, linked)
   }
 
+  // Whatever twice their periods give, the candidates are listed as they were ranked.
+  claim if succeeds {
+    last candidates.find(_, _, _) returned ranked
+      and identical(result.candidates[..], ranked.first_items(search.top))
+  }
+
   series = Series.new(corrected) catch e { fail Refused { message: explain_unusable(e) } }
   (shortest, longest) = (search.min_period, search.max_period else series.span)
   trials = grid.for_periods(shortest, longest, series.span) catch e {
