@@ -66,3 +66,20 @@ tr -d , < warnings | grep -q "copy.csv: $rows measurements .* repeat"
 { cat decade.csv; echo 2441000.1,9,0.0000025; } > flat.csv
 "$PROGRAM" find flat.csv --earth earth.csv --ra 0 --dec 0 --min-rhythm 1 > report
 grep -q 'No two of these' report
+
+# An eclipsing binary with a period of 1.3 days, of which a search finds half.
+awk 'BEGIN {
+  srand(1)
+  print "bjd,brightness,uncertainty"
+  for (i = 0; i < 300000; i++) {
+    day = 3650 * rand(); along = cos(6.283185307179586 * day / 1.3)
+    printf "%.9f,%.4f,0.02\n", 2440000 + day, 9 + (along > 0 ? 0.6 : 0.4) * along ^ 4 + 0.02 * rand()
+  }
+}' > binary.csv
+"$PROGRAM" find binary.csv --min-period 0.649 --max-period 0.651 > report
+grep -Eq '#1 .*twice this period \(1\.(3|30000|29999)[0-9]*\) fits better$' report
+"$PROGRAM" fold binary.csv --period 0.65 --bins 200 > report
+grep -q 'fits better.*Try --period 1.3.$' report
+[ "$(tr -d , < report | awk '/^0\./ { total += $2 } END { print total }')" -eq 300000 ]
+"$PROGRAM" fold binary.csv --period 0.65 --csv > folded.csv
+"$PROGRAM" fold folded.csv --period 0.65 --bins 200 | diff report -

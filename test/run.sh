@@ -33,6 +33,10 @@ diff corrected.csv out
 expect_exit 0 "$PROGRAM" find corrected.csv archive.csv --top 3
 diff report out
 
+expect_exit 0 "$PROGRAM" fold nights.csv archive.csv $star --period 0.56679905 --bins 8
+expect_text out '0.500  9      7.22015     0.0125       *'
+expect_text out "isn't clearly better (scatter 0.0307 against 0.0314)"
+
 sed 's/^bjd/jd/' archive.csv > unmarked.csv
 expect_exit 1 "$PROGRAM" find unmarked.csv $star
 expect_text err 'outside the table'
