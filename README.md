@@ -2,7 +2,8 @@
 
 Finds likely periods in a variable star's unevenly spaced brightness measurements. It corrects their
 times to the solar system's barycenter, ranks the peaks of a weighted Lomb-Scargle periodogram, and
-flags the candidates that may be echoes of the observing schedule.
+flags the candidates that may be echoes of the observing schedule. It also folds the measurements on
+a period, and says if twice that period fits better.
 
 Build it with `stet build -o tmp/starperiod`, and try it on a made-up star whose period is 0.5668
 days:
@@ -38,6 +39,7 @@ A candidate's flags come in this order:
 | `possible alias of an unlisted peak` | the same, for one of the best five that `--top` left out |
 | `edge of range` | the power is still rising where the search ends |
 | `amplitude beyond the data` | its amplitude is more than the greatest brightness minus the least |
+| `twice this period (DAYS) fits better` | it may be half of the true period (see "Twice the period") |
 
 | Option of `find` | Default | |
 |-|-|-|
@@ -54,6 +56,51 @@ To see the corrected times, or keep them, use `correct`. Its output is marked as
 
 The exit code is 1 if the data is refused, 2 for a wrong option or a file that can't be read, and 3
 if the output couldn't be written. Warnings go to standard error, and leave the exit code at 0.
+
+## Folding
+To check a candidate, fold the measurements on it. `fold` reads, corrects, refuses and warns just as
+`correct` does.
+
+    $ tmp/starperiod fold examples/nights.csv examples/archive.csv --period 0.56679905 --bins 8 \
+        --earth examples/earth.csv --ra 19:25:27.9 --dec +42:47:04
+    Measurements: 80 over 506.153 days
+    Period:       0.56679905 days
+    Epoch:        2460809.377320 (bjd)
+
+    Phase  Count  Brightness  Uncertainty  Curve
+    0.000  9      7.98296     0.0108       ........................................*
+    0.125  10     7.817       0.0124       ...............................*
+    0.250  10     7.45448     0.00969      ............*
+    0.375  12     7.25962     0.0101       ..*
+    0.500  9      7.22015     0.0125       *
+    0.625  12     7.44045     0.00773      ............*
+    0.750  6      7.65961     0.0127       .......................*
+    0.875  12     7.96385     0.00907      .......................................*
+
+    Twice this period isn't clearly better (scatter 0.0307 against 0.0314).
+
+Each row is a bin, with the phase at which it starts, its count, its weighted mean and that mean's
+uncertainty. More dots mean a greater number, which in magnitudes is a fainter star.
+
+| Option of `fold` | Default | |
+|-|-|-|
+| `--period DAYS` | required | the period to fold on |
+| `--epoch BJD` | the earliest corrected time | where the phase is 0; it's already barycentric, and may be outside the measurements and the table |
+| `--bins N` | 20 | how many equal parts to split the phases into, from 2 to 200 |
+| `--csv` | | print the rows of `correct`, with `cycle` and `phase` added, in place of the report |
+
+A fold is refused if there are no measurements, or a time is over a billion periods from the epoch.
+Two million measurements take about 5 seconds and 450 MB.
+
+### Twice the period
+A sine wave finds half of an eclipsing binary's period. So `fold` tries twice its period, and `find`
+twice each listed candidate's, if there are 30 different times or more over four periods or more.
+A period's **scatter** is the weighted root mean square of what's left after a fit of a constant and
+six sine waves, with 1 to 6 cycles in that period. Twice a period fits better if its scatter is under
+0.8 times the period's own. `fold` prints the doubled period's scatter first.
+
+**This is a hint.** It misses a binary whose two eclipses are alike, and it can be wrong on few
+measurements, or on ones that cover only a small part of the phases. Fold on both periods, and look.
 
 ## Input
 Files are CSV with a header row. Lines that begin with `#`, and other columns, are ignored. You get
@@ -131,3 +178,16 @@ at most a millionth below the threshold. A candidate's partners are just those t
 Only tested, against a plain model: that a strong rhythm is found anywhere within half a peak and
 nowhere else, even if it only just reaches the threshold, the span and the total weight that go into
 it, and the flags in the printed report, for a short list too.
+
+**Folding (8, 9).** Proved, in exact arithmetic on the numbers' decimal digits: each bin has just the
+corrected measurements whose phases it holds, with a border in the later bin, and the bins' counts
+add up to all of them. Folding fails exactly when there are no measurements, or one is over a billion
+periods from the epoch. Only tested: turning a number into its digits, the default epoch, the means,
+the printed report, the rows of `--csv`, and that folding those or the output of `correct` gives the
+same answer.
+
+**Twice the period (10).** Proved: of two scatters, the doubled period's counts as better just if it's
+under 0.8 times the other. A sorted list of different times is enough to try it just if it has 30,
+over four periods or more. The candidates that go into the report are the ranking's first, unchanged.
+Only tested: finding those times, the scatters themselves, against a plain least-squares fit and on
+regular schedules, and the flag and the line that are printed.
