@@ -1,7 +1,13 @@
 # Notes
 
 ## Open questions about the spec
-None.
+- Should `--from` and `--to` go by a row's `jd` or by its corrected time? The ticket says only "its
+  time". They go by the corrected time, or else a file and its corrected copy could fold differently
+  between the same dates (rule 9). So a row whose `jd` is within about 8.5 minutes of a date can fall
+  on the other side of it.
+- Should a row outside the dates still stop the run, if it's outside the table or can't be read?
+  Deleting it by hand would let the run go on, but rules 2 and 6 say that it's refused, and the ticket
+  doesn't lift them. So it's refused, and the table has to cover every `jd`, even for one season.
 
 ## Rules that must always hold
 1. Each of my timestamps is corrected exactly once: a file that's marked as corrected keeps its
@@ -12,12 +18,14 @@ None.
 5. A listed candidate that's a strong rhythm of my schedule from another listed one, or from any of
    the best five, is flagged as a possible alias.
 6. None of my measurements is dropped in silence. A row that can't be used stops the run, and one
-   that begins with `#` is skipped with a warning.
+   that begins with `#`, or is outside my dates, is left out with a warning.
 7. No pair is flagged for a rhythm that's over a millionth below my threshold.
 8. In a fold, every measurement counts in exactly one bin, the one that holds its phase.
 9. Folding the output of `correct`, or of `fold --csv`, gives the same answer as folding the files
    that it came from.
 10. Trying twice a candidate's period only adds a flag. It changes no rank, number or other flag.
+11. Every measurement between my dates is used, and no other changes a number or a flag in the answer.
+    With no dates, all of them are used.
 
 ## Other rules that a user would notice
 - The `bjd` column is the mark of a corrected file. A file with both `jd` and `bjd` counts as
@@ -39,6 +47,9 @@ None.
 - A measurement repeats if its corrected time, brightness and uncertainty exactly equal an earlier
   one's, in any file, and 0 equals -0. It's kept, and each file that has any gets one warning with
   their count. A file that's named again counts as another file.
+- The warnings about skipped rows, gaps and repeats go by the whole files, whatever the dates. The one
+  that counts what the dates leave out comes after them. Its total includes repeats, and not the rows
+  that begin with `#`.
 - A search needs four different times, and a brightness that changes. The measurements may be in any
   order, and may share a time.
 - A measurement's weight is 1 over the square of its uncertainty, and the mean is fitted along with
