@@ -73,6 +73,12 @@ spec fn is_corrected_once(before: Measurement, after: Measurement, geometry: Geo
   identical(after, Measurement { ..before, time: before.time + offset / light_au_per_day })
 }
 
+// Keeps the measurements from one date to another, including both. With no date, that end is open.
+pub fn Corrected.keep_between(edit self, from: F64?, to: F64?) {
+  if from is some(first) { @measurements.retain(each => each.time >= first) }
+  if to is some(last) { @measurements.retain(each => each.time <= last) }
+}
+
 // Writes a file that's marked as corrected, with enough digits to read back exactly.
 pub fn Corrected.to_csv(self) -> Text {
   var text = "{light_curve.Frame.barycenter.column},brightness,uncertainty\n"

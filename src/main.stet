@@ -25,10 +25,13 @@ data Options {
   earth: cli.File?,  // Earth's barycentric positions: CSV with jd, x, y and z, in equatorial au
   ra: sky.RightAscension?,  // the star's right ascension: degrees, or hours as in 19:25:27.9
   dec: sky.Declination?,  // the star's declination: degrees, as in 42.784 or +42:47:04
+  from: F64?,  // use only the measurements whose corrected times are at or after this Julian date
+  to: F64?,  // use only the measurements whose corrected times are at or before this Julian date
   command: Command,
 }
   where (earth is none) == (ra is none) and (ra is none) == (dec is none),
-    "--earth, --ra and --dec have to be given together"
+    "--earth, --ra and --dec have to be given together",
+    not (from is some(first) and to is some(last) and first > last), "--from can't be after --to"
 
 type Command =
   | find(files: Files, Search)   // print the likeliest periods, and flag possible aliases
@@ -62,7 +65,12 @@ data Folding {
 Folding is cli.Cli { period as "--period DAYS", epoch as "--epoch BJD" }
 
 Options is cli.Cli {
-  earth as "--earth TABLE", ra as "--ra RA", dec as "--dec DEC", command as "COMMAND"
+  earth as "--earth TABLE",
+  ra as "--ra RA",
+  dec as "--dec DEC",
+  from as "--from DATE",
+  to as "--to DATE",
+  command as "COMMAND"
 }
 
 // The failure for input that was read, but can't be used.
@@ -110,6 +118,15 @@ fn read_corrected(files: [cli.File], geometry: Geometry?) -> Corrected {
   corrected
 }
 
+// The dates come last, so the files are corrected, refused and warned of just as without them.
+fn read_between(files: [cli.File], geometry: Geometry?, from: F64?, to: F64?) -> Corrected {
+  var corrected = read_corrected(files, geometry)
+  total = corrected.measurements.size
+  corrected.keep_between(from, to)
+  warn_of_left_out(total - corrected.measurements.size, total)
+  corrected
+}
+
 fn warn_of_skipped_rows(file: cli.File, lines: [Int]) {
   first = lines.first() else return
   warn(
@@ -131,6 +148,13 @@ fn warn_of_repeats(file: cli.File, count: Int) {
   warn(
     "{file}: {count.with_noun("measurement", "measurements")} seen before, "
       + "with the same corrected time, brightness and uncertainty; each repeat is kept"
+  )
+}
+
+fn warn_of_left_out(count: Int, total: Int) {
+  if count == 0 { return }
+  warn(
+    "the dates left out {count.with_commas()} of {total.with_noun("measurement", "measurements")}"
   )
 }
 
@@ -219,15 +243,16 @@ fn explain_unfoldable(reason: fold.Unfoldable, period: F64) -> Text {
 
 fn run(options: Options) -> Text {
   geometry = read_geometry(options)
+  (from, to) = (options.from, options.to)
   match options.command {
-    :find(files, search) => find_periods(read_corrected(files, geometry), search).text()
+    :find(files, search) => find_periods(read_between(files, geometry, from, to), search).text()
     :fold(files, folding) => {
-      corrected = read_corrected(files, geometry)
+      corrected = read_between(files, geometry, from, to)
       fold_curve(corrected, folding) catch e {
         fail Refused { message: explain_unfoldable(e, folding.period) }
       }
     }
-    :correct(files) => read_corrected(files, geometry).to_csv()
+    :correct(files) => read_between(files, geometry, from, to).to_csv()
   }
 }
 
