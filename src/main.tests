@@ -1294,3 +1294,66 @@ test "a row that can't be read or corrected is refused, even outside the dates" 
       == failure(1, "star.csv: line 3: uncertainty must be a number, but it's \"x\"")
   })
 }
+
+// Where a date lies, beside one measurement's corrected time.
+table Nudge | days: F64 {
+  on_it     | 0.0
+  before_it | -1e-9
+  after_it  | 1e-9
+}
+
+data DrawnDate { row: u8, nudge: Nudge }
+
+fn DrawnDate.among(self, times: [F64]) -> F64 { times[Int(@row) % times.size] + @nudge.days }
+
+// The model is the user, who deletes rows from each file by hand. The table has a wide gap, and
+// each file has a row that's skipped and one that repeats.
+test "dates give the answer that deleting the other rows does, and only add their own warning" (
+  frames: Frames,
+  start: DrawnDate?,
+  end: DrawnDate?,
+  seed: u16,
+) with scenarios {
+  with_tool(() => {
+    write_file("line.csv", "jd,x,y,z\n{first_day},0,-1,0\n{first_day + 20.0},0,1,0\n")
+    var files = "--earth line.csv --ra 90 --dec 0", stars = List<List<Measurement>>()
+    for i, frame in frames {
+      star = binary(random_times(24, 20.0, Int(seed) + i), period: 2.6)
+      stars.push(star + [star[0]])
+      rows = stars[i].map(each => "{each.time},{each.brightness},{each.uncertainty}\n")
+      write_file("{i}.csv", "{frame.column},brightness,uncertainty\n#1,2,3\n" + rows.join(""))
+      files.add(" {i}.csv")
+    }
+
+    whole = run_command("correct {files}")
+    write_file("copy.csv", whole.stdout)
+    times = whole.stdout.lines()[1..].map(line => number_in(line.cut(',').0, 0))
+    var from = start.map(date => date.among(times)), to = end.map(date => date.among(times))
+    if from is some(first) and to is some(last) and first > last { swap(edit from, edit to) }
+    dates = (from.map(date => " --from {date}") else "") + (to.map(date => " --to {date}") else "")
+    tried = ["correct", "fold --period 1.3", "fold --period 1.3 --csv", "find --min-period 1"]
+    outcomes = tried.map(command => run_command("{command} {files}{dates}"))
+
+    var row = 0, deleted = 0
+    for i, star in stars {
+      var kept = List<Measurement>()
+      for each in star {
+        is_early = from is some(first) and times[row] < first
+        is_late = to is some(last) and times[row] > last
+        if is_early or is_late { deleted += 1 } else { kept.push(each) }
+        row += 1
+      }
+
+      write_curve("{i}.csv", frames[i].column, kept)
+    }
+
+    warnings = whole.stderr + if deleted > 0 { dates_warning(deleted, times.size) } else { "" }
+    for i, command in tried {
+      by_hand = run_command("{command} {files}")
+      refusal = by_hand.stderr.lines().filter(line => not line.contains(": warning: "))
+      stderr = warnings + refusal.map(line => "{line}\n").join("")
+      expect outcomes[i] == CommandResult { ..by_hand, stderr }
+      expect run_command("{command} copy.csv{dates}").stdout == by_hand.stdout
+    }
+  })
+}

@@ -83,3 +83,11 @@ grep -q 'fits better.*Try --period 1.3.$' report
 [ "$(tr -d , < report | awk '/^0\./ { total += $2 } END { print total }')" -eq 300000 ]
 "$PROGRAM" fold binary.csv --period 0.65 --csv > folded.csv
 "$PROGRAM" fold folded.csv --period 0.65 --bins 200 | diff report -
+
+# One year of that binary gives the same answers by its dates as with the other rows deleted.
+awk -F, 'NR == 1 || ($1 >= 2441000.5 && $1 <= 2441365.5)' binary.csv > year.csv
+for command in correct 'fold --period 0.65' 'find --min-period 0.6'; do
+  "$PROGRAM" $command binary.csv --from 2441000.5 --to 2441365.5 > report 2> warnings
+  "$PROGRAM" $command year.csv | diff report -
+  tr -d , < warnings | grep -q "left out $((300001 - $(wc -l < year.csv))) of 300000 "
+done
