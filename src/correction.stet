@@ -75,8 +75,21 @@ spec fn is_corrected_once(before: Measurement, after: Measurement, geometry: Geo
 
 // Keeps the measurements from one date to another, including both. With no date, that end is open.
 pub fn Corrected.keep_between(edit self, from: F64?, to: F64?) {
-  if from is some(first) { @measurements.retain(each => each.time >= first) }
-  if to is some(last) { @measurements.retain(each => each.time <= last) }
+  claim identical(
+    @measurements,
+    (old @measurements).filter(each => is_in_dates(each.time, from, to)),
+  )
+  claim if from is none and to is none { identical(self, old self) }
+
+  @measurements.retain(each => {
+    is_late_enough = from.map(first => each.time >= first) else true
+    is_early_enough = to.map(last => each.time <= last) else true
+    is_late_enough and is_early_enough
+  })
+}
+
+pub spec fn is_in_dates(time: F64, from: F64?, to: F64?) -> Bool {
+  (if from is some(first) { first <= time }) and (if to is some(last) { time <= last })
 }
 
 // Writes a file that's marked as corrected, with enough digits to read back exactly.

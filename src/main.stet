@@ -120,6 +120,24 @@ fn read_corrected(files: [cli.File], geometry: Geometry?) -> Corrected {
 
 // The dates come last, so the files are corrected, refused and warned of just as without them.
 fn read_between(files: [cli.File], geometry: Geometry?, from: F64?, to: F64?) -> Corrected {
+  // Just the measurements between the dates are returned, unchanged and in order.
+  claim if succeeds {
+    last read_corrected(_, _) returned all
+      and identical(
+        result.measurements,
+        all.measurements.filter(each => correction.is_in_dates(each.time, from, to)),
+      )
+  }
+
+  // None goes missing without being counted for the warning.
+  claim if succeeds {
+    last read_corrected(_, _) returned all
+      and warn_of_left_out(
+        all.measurements.size - result.measurements.size,
+        all.measurements.size,
+      ) called
+  }
+
   var corrected = read_corrected(files, geometry)
   total = corrected.measurements.size
   corrected.keep_between(from, to)
@@ -242,6 +260,20 @@ fn explain_unfoldable(reason: fold.Unfoldable, period: F64) -> Text {
 }
 
 fn run(options: Options) -> Text {
+  // Every command reads by the user's own dates, and a search or a fold gets just what that gave.
+  claim if succeeds { read_between returned _ }
+  claim before read_between(_, _, start, end) {
+    identical((start, end), (options.from, options.to))
+  }
+
+  claim before find_periods(used, _) {
+    last read_between(_, _, _, _) returned kept and identical(used, kept)
+  }
+
+  claim before fold_curve(used, _) {
+    last read_between(_, _, _, _) returned kept and identical(used, kept)
+  }
+
   geometry = read_geometry(options)
   (from, to) = (options.from, options.to)
   match options.command {
