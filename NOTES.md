@@ -67,7 +67,7 @@
 - If the power is still rising at an end of the range, that end is a candidate, and is flagged
   "edge of range". So is an end that's within 0.2/span of a top, and within 1e-7 of its power.
 - A candidate is flagged "amplitude beyond the data" if its amplitude, before it's rounded for
-  printing, is more than the greatest brightness minus the least, in all the files. Its rank stays.
+  printing, is more than the greatest brightness minus the least, of all that are used. Its rank stays.
 - A search stops at periods of 100 times the span, with a warning if `--max-period` asks for more.
 - A rhythm of 0.3 is strong by default. It needn't stand out from chance.
 - Mirror images count as aliases, so a pair is flagged if its frequencies add up to a strong rhythm,

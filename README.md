@@ -102,6 +102,26 @@ six sine waves, with 1 to 6 cycles in that period. Twice a period fits better if
 **This is a hint.** It misses a binary whose two eclipses are alike, and it can be wrong on few
 measurements, or on ones that cover only a small part of the phases. Fold on both periods, and look.
 
+## Between two dates
+To look at one season, give `find`, `fold` or `correct` either or both of these. Each is a Julian date,
+such as 2460140.5, and applies to all the files. They may be equal, but `--from` can't be after `--to`.
+
+| Option | |
+|-|-|
+| `--from DATE` | use only the measurements whose corrected times are at or after this date |
+| `--to DATE` | use only the measurements whose corrected times are at or before this date |
+
+Every number, default and flag then goes by those measurements alone, and an `--epoch` may lie outside
+the dates. If any are left out, one warning counts them, even if too few remain for an answer:
+
+    $ tmp/starperiod correct examples/nights.csv examples/archive.csv --from 2461100.5 \
+        --earth examples/earth.csv --ra 19:25:27.9 --dec +42:47:04 > tmp/season.csv
+    starperiod: warning: the dates left out 30 of 80 measurements
+
+**The dates go by corrected times,** as `correct` prints them. Those can be 8.5 minutes from a file's
+`jd`, so choose dates between nights. **The whole files are still read and corrected.** So the table
+has to cover every `jd`, and a row outside the dates is refused or warned of as it is without them.
+
 ## Input
 Files are CSV with a header row. Lines that begin with `#`, and other columns, are ignored. You get
 a warning if such a line looks like a measurement, so put a label such as `"#12"` in quotes.
@@ -191,3 +211,9 @@ under 0.8 times the other. A sorted list of different times is enough to try it 
 over four periods or more. The candidates that go into the report are the ranking's first, unchanged.
 Only tested: finding those times, the scatters themselves, against a plain least-squares fit and on
 regular schedules, and the flag and the line that are printed.
+
+**Dates (6, 11).** Proved: of the corrected measurements, a search or a fold is handed just those
+between the dates, including both ends, unchanged and in order. With no dates, that's all of them. The
+warning is handed the number that were left out, and the total. Only tested: reading the dates, what
+`correct` and the warnings print, and that each command gives the same answer as with the other rows
+deleted, or on a corrected copy.
