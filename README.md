@@ -150,15 +150,16 @@ the worst: 1,000 measurements take 4 to 13 seconds if each night's run lasts hou
 minute if it lasts minutes.
 
 ## What's proved, and what's tested
-The numbers are those of the rules in NOTES.md.
+The numbers are those of the rules in NOTES.md. For all of them, reading the options and printing the
+reports, rows, flags and warnings are only tested. REVIEWS.md has the known bugs.
 
-**Reading (6).** Proved: each row that the CSV reader returns becomes one measurement, in order, with
-the three numbers under that row's own columns, or else the file is refused. A file counts as
-corrected just if it has a `bjd` column. Whatever its quotes do, a file that's accepted has at least
-as many rows as it has lines that look like rows, which means that they have enough commas or three
-numbers, and don't begin with `#`. That last rule is checked on every call. Only tested, on drawn
-files: splitting lines into cells, reading a number's digits, that a good file is accepted, and that
-a row that begins with `#` is never lost without a warning.
+**Reading (6).** Proved: once a file is split into rows and cells, each row becomes one measurement,
+in order, with the three numbers in its own columns, or else the file is refused. A file counts as
+corrected just if it has a `bjd` column. Checked on every call: a file has at least as many rows as
+lines that look like rows, which are those that have enough commas or three numbers, and don't begin
+with `#`. Only tested: the splitting, reading a number's digits, and that a good file is accepted.
+**Nothing proves that a row's numbers all come from one line.** Two stray quotes can join a row to a
+later one that begins with `#`, and give it that one's numbers with no warning.
 
 **Correcting (1, 2).** Proved: a file's measurements are kept exactly as they are if it's marked as
 corrected. Otherwise each time gets the interpolated offset toward the star added once. None is lost,
@@ -166,54 +167,45 @@ and those from earlier files aren't touched. An uncorrected file is refused exac
 times is outside the table, or has no table. An interpolated position lies between the two rows
 around it, apart from rounding. As many files are added as were named, and one that's refused stops
 the run. Only tested: that those are the named files, reading the table and the star's direction, the
-speed of light, how accurate the interpolation is, the warnings about the table, and that correcting
-the output of `correct` changes nothing.
+speed of light, how accurate the interpolation is, and that correcting the output of `correct` changes
+nothing.
 
-**Repeats.** Proved: of the measurements that the counter is handed, it counts all but the first of
-each kind, and two are of a kind just if their three numbers are equal. Only tested, on drawn files:
-that it's handed each file's corrected measurements, and the warning.
+**Repeats.** Proved: a measurement is counted as a repeat just if its three numbers equal an earlier
+one's. Only tested: that the counting is done on each file's corrected measurements.
 
-**Weighing (1, 3).** Proved: the series that's searched has one point for each corrected measurement,
-with that measurement's own time, brightness and weight. All its times are shifted alike, and all its
-brightnesses are shifted and scaled alike. Every weight is above zero. A larger uncertainty never gets
-a larger weight, and it gets a smaller one if it's larger by a part in a million or more. The
-weighted mean, the periodogram's sums and their use of the weights are only tested, against a plain
-least-squares fit.
+**Weighing (1, 3).** Proved: a search starts with every measurement's own corrected time, brightness
+and weight. All the times are shifted alike, and all the brightnesses are shifted and scaled alike.
+Every weight is above zero. A larger uncertainty never gets a larger weight, and it gets a smaller one
+if it's larger by a part in a million or more. Only tested, against a plain least-squares fit: that the
+periodogram then uses those weights correctly.
 
 **Ranking (4).** Proved: the candidates are in order of power, and no two are within two steps of the
-grid. Of the peaks that it's handed, the ranking makes none up, and leaves one out only if it's beside
-a listed one that's as high, or the list is full of ones that are as high. Finding those peaks and
-their powers is only tested, on scattered times and on times that are bunched into nights and
-seasons: the candidates are the highest peaks of a plain model, a pure wave is fitted perfectly, a
-short list is the start of a longer one, and a slow drift shows at the edge of the range. The search
-samples the periodogram, so nothing rules out a peak between its samples. The flags for the edge and
-the amplitude are only tested.
+grid of frequencies. Each is one of the peaks that were found. A peak that was found is left out only
+if it's beside a listed one that's as high, or the list is full of ones that are as high. Only tested,
+against a plain model: finding the peaks and their powers. **Nothing proves that the best peak is
+found.** On an exactly regular schedule, the search is known to miss even a wide one, though rarely.
 
-**Aliases (5, 7).** Proved: the ranking is asked for five candidates or more, however few are listed,
-and all that it returns are compared. Two candidates are paired if the spectral window of the times
-is strong at the difference or the sum of their frequencies, so long as that repeats within the span.
-They're paired exactly when the rhythm that's measured near one of those is strong, to half a
-millionth. The rhythm that's given for a pair has the window's strength at its frequency, and that's
-at most a millionth below the threshold. A candidate's partners are just those that it's paired with.
-Only tested, against a plain model: that a strong rhythm is found anywhere within half a peak and
-nowhere else, even if it only just reaches the threshold, the span and the total weight that go into
-it, and the flags in the printed report, for a short list too.
+**Aliases (5, 7).** Proved: the search asks for five candidates or more, however few are listed, and
+compares all that it gets. Two are paired as possible aliases if the difference or the sum of their
+frequencies is a strong rhythm of the times, which repeats within the span. Any other two are paired
+just if a search near their difference or sum finds a strong rhythm. A pair's rhythm has the strength
+that's given for it, and that's at most a millionth below `--min-rhythm`. A pair counts for both of its
+candidates, and for no other. Only tested, against a plain model: that this search finds any strong
+rhythm within half a peak's width and none beyond, and the span and the total weight that it uses.
 
 **Folding (8, 9).** Proved, in exact arithmetic on the numbers' decimal digits: each bin has just the
 corrected measurements whose phases it holds, with a border in the later bin, and the bins' counts
-add up to all of them. Folding fails exactly when there are no measurements, or one is over a billion
-periods from the epoch. Only tested: turning a number into its digits, the default epoch, the means,
-the printed report, the rows of `--csv`, and that folding those or the output of `correct` gives the
-same answer.
+add up to all of them. Folding into bins fails exactly when there are no measurements, or one is over
+a billion periods from the epoch. Only tested: that the fold is given your `--period`, `--epoch` and
+`--bins`, turning a number into its digits, the default epoch, the means, and that folding the output
+of `correct` or `--csv` gives the same answer.
 
-**Twice the period (10).** Proved: of two scatters, the doubled period's counts as better just if it's
-under 0.8 times the other. A sorted list of different times is enough to try it just if it has 30,
-over four periods or more. The candidates that go into the report are the ranking's first, unchanged.
-Only tested: finding those times, the scatters themselves, against a plain least-squares fit and on
-regular schedules, and the flag and the line that are printed.
+**Twice the period (10).** Proved: trying it changes no candidate's rank or numbers. The rule for
+trying it asks for just 30 times or more, over four periods or more. The rule for calling it better
+asks for just a scatter under 0.8 times the period's own. Only tested: that those two rules are applied
+to the right times and scatters, and the scatters themselves, against a plain least-squares fit.
 
-**Dates (6, 11).** Proved: of the corrected measurements, a search or a fold is handed just those
+**Dates (6, 11).** Proved: a search or a fold is given just the measurements whose corrected times are
 between the dates, including both ends, unchanged and in order. With no dates, that's all of them. The
-warning is handed the number that were left out, and the total. Only tested: reading the dates, what
-`correct` and the warnings print, and that each command gives the same answer as with the other rows
-deleted, or on a corrected copy.
+warning is given the number that were left out, and the total. Only tested: that `correct` prints just
+those, and that each command gives the same answer as with the other rows deleted, or on a corrected copy.
