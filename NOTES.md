@@ -1,13 +1,7 @@
 # Notes
 
 ## Open questions about the spec
-- Should `--from` and `--to` go by a row's `jd` or by its corrected time? The ticket says only "its
-  time". They go by the corrected time, or else a file and its corrected copy could fold differently
-  between the same dates (rule 9). So a row whose `jd` is within about 8.5 minutes of a date can fall
-  on the other side of it.
-- Should a row outside the dates still stop the run, if it's outside the table or can't be read?
-  Deleting it by hand would let the run go on, but rules 2 and 6 say that it's refused, and the ticket
-  doesn't lift them. So it's refused, and the table has to cover every `jd`, even for one season.
+None.
 
 ## Rules that must always hold
 1. Each of my timestamps is corrected exactly once: a file that's marked as corrected keeps its
@@ -26,6 +20,8 @@
 10. Trying twice a candidate's period only adds a flag. It changes no rank, number or other flag.
 11. Every measurement between my dates is used, and no other changes a number or a flag in the answer.
     With no dates, all of them are used.
+12. My dates go by corrected times, so a file and its corrected copy give the same answer between them.
+13. A row outside my dates still stops the run if it's outside the table, or can't be read.
 
 ## Other rules that a user would notice
 - The `bjd` column is the mark of a corrected file. A file with both `jd` and `bjd` counts as

@@ -205,7 +205,8 @@ trying it asks for just 30 times or more, over four periods or more. The rule fo
 asks for just a scatter under 0.8 times the period's own. Only tested: that those two rules are applied
 to the right times and scatters, and the scatters themselves, against a plain least-squares fit.
 
-**Dates (6, 11).** Proved: a search or a fold is given just the measurements whose corrected times are
+**Dates (6, 11 to 13).** Proved: a search or a fold is given just the measurements whose corrected times are
 between the dates, including both ends, unchanged and in order. With no dates, that's all of them. The
 warning is given the number that were left out, and the total. Only tested: that `correct` prints just
-those, and that each command gives the same answer as with the other rows deleted, or on a corrected copy.
+those, that a bad row outside the dates is refused, and that each command gives the same answer as with
+the other rows deleted, or on a corrected copy.
