@@ -149,6 +149,20 @@ test "a row whose first cell begins with # isn't skipped in silence" with scenar
   })
 }
 
+test "a short row that begins with # isn't skipped in silence" with scenarios {
+  with_tool(() => {
+    write_file(
+      "star.csv",
+      "label,bjd,brightness,uncertainty\n11,2460001.5,7.1,0.01\n#12,2460002.5,7.2\n"
+        + "# cloudy, stopped early\n#N/A,2460003.5,7.3\n14,2460004.5,7.4,0.01\n",
+    )
+    expect run_command("correct star.csv") == CommandResult {
+      stdout: "bjd,brightness,uncertainty\n2460001.5,7.1,0.01\n2460004.5,7.4,0.01\n",
+      stderr: "starperiod: warning: star.csv: skipped 2 rows beginning with #, first at line 3\n",
+    }
+  })
+}
+
 // What a log's first cell may hold, some of which a CSV reader takes for more than text.
 table Label | cell: Str {
   empty     | ""
