@@ -236,3 +236,29 @@ test "however a log is typed, each row is read or listed as skipped, or the file
   seen = curve.measurements.map(each => each.time) + curve.skipped_lines.map(line => F64(line))
   expect seen.sorted_by(line => line) == List.filled_by(rows.size, i => F64(i + 2))
 }
+
+// What a cell of a line that begins with # may hold.
+table Jotting | cell: Str        | is_number: Bool {
+  time        | "2460002.5"      | true
+  padded      | " -7.2 "         | true
+  quoted      | "\"1e-2\""       | true
+  empty       | ""               | false
+  word        | "N/A"            | false
+  words       | " 2 were hidden" | false
+  numbered    | "#3"             | false
+}
+
+type Jottings = List<Jotting> where it.size <= 6
+type Width = Int where 3 <= it <= 7
+
+test "a # line below the header is skipped as a row just if it has a row's commas or two numbers" (
+  jottings: Jottings,
+  width: Width,
+) {
+  line = "#" + jottings.map(each => each.cell).join(",")
+  rest = ",x".repeat(width - 3)
+  curve = parse("{line}\nbjd,brightness,uncertainty{rest}\n{line}\n1,7,0.1{rest}\n")
+  is_row = jottings.size >= width or jottings.count(each => each.is_number) >= 2
+  expect curve.measurements.size == 1
+  expect curve.skipped_lines == List.filled(if is_row { 1 } else { 0 }, 3)
+}
