@@ -124,7 +124,10 @@ has to cover every `jd`, and a row outside the dates is refused or warned of as 
 
 ## Input
 Files are CSV with a header row. Lines that begin with `#`, and other columns, are ignored. You get
-a warning if such a line looks like a measurement, so put a label such as `"#12"` in quotes.
+a warning if such a line looks like a measurement, so put a label such as `"#12"` in quotes. It looks
+like one if it's below a measurement file's header, and has as many commas as the header or, without
+its `#`, two or more cells that are numbers. **Any other is a comment, and gets no warning,** even a
+row that was cut short after one number.
 
 - **Measurements** have the columns `jd`, `brightness` and `uncertainty`. If the times are already
   corrected, name their column `bjd` in place of `jd`. That name is the only mark, and such a file

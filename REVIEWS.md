@@ -63,8 +63,8 @@ Each was tried, and is allowed by README.md or NOTES.md, but could hurt.
 - A table with all its signs flipped gets no warning. It moved an example's time by 7.4 minutes.
 - `--ra 19.4244`, meant as hours, is read as degrees. That moved the same time by 4.9 minutes.
 - A file and its corrected copy count twice with no warning, if the copy's times were rounded.
-- A row that begins with `#` and is also short, as `#12,2460002.5,7.2` is under four columns, is
-  skipped with no warning, though rule 6 makes no exception for it.
+- (Fixed.) A row that begins with `#` and is also short, as `#12,2460002.5,7.2` is under four columns,
+  is skipped with no warning, though rule 6 makes no exception for it.
 - A file that's cut inside its last number is accepted, so an uncertainty of `1.5e-02` became 1.5.
 
 ### What else was tried

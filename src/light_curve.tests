@@ -62,6 +62,11 @@ test "a note may run over several lines, and a row may be commented out" {
     == LightCurve { ..parse("jd,brightness,uncertainty\n1,7,0.1\n3,9,0.1"), skipped_lines: [6] }
 }
 
+test "a short row that begins with # is counted even if its quotes aren't valid" {
+  text = "jd,brightness,uncertainty,note\n#2,8,the 8\" scope\n#3,the 8\" scope\n"
+  expect parse(text).skipped_lines == [2]
+}
+
 test "a note on one line may list numbers" {
   expect parse("jd,brightness,uncertainty,stars\n1,7,0.1,\"6.5, 7.1, 7.8\"")
     == parse("jd,brightness,uncertainty\n1,7,0.1")

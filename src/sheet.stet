@@ -5,6 +5,9 @@ import csv
 // A measurement has this many numbers, and a position has more.
 const min_numbers = 3
 
+// A line that begins with # is taken for a row that was cut short if it has this many numbers.
+const min_numbers_of_short_row = 2
+
 const cell_ends = ascii_set(",\n")
 const hidden_row = "a quote isn't closed before a line that looks like another row"
 
@@ -41,8 +44,10 @@ pub fn parse(text: Str) -> Sheet {
   }
 
   // A row that was commented out can't be told from one whose first cell is a label such as #12.
-  skipped_lines =
-    comments.filter(line => line > header.line and has_cells_of_row(lines[line - 1], names.size))
+  skipped_lines = comments.filter(line => {
+    comment = lines[line - 1]
+    line > header.line and (has_cells_of_row(comment, names.size) or is_short_row(comment))
+  })
 
   Sheet { names, rows, skipped_lines }
 }
@@ -103,8 +108,19 @@ fn has_cells_of_row(line: Str, width: Int) -> Bool {
 }
 
 fn has_numbers_of_row(text: Str) -> Bool {
-  text.split_in(cell_ends).filter(cell => cell.trim().to_float() is not none).size >= min_numbers
+  text.split_in(cell_ends).filter(cell => is_number(cell)).size >= min_numbers
 }
+
+fn is_short_row(comment: Str) -> Bool {
+  cells_of(comment.trim_prefix("#")).count(cell => is_number(cell)) >= min_numbers_of_short_row
+}
+
+// A comment needn't be valid CSV, and is then split at every comma.
+fn cells_of(line: Str) -> List<Text> {
+  csv.rows(line, ',').join([]) catch _ { line.split(',').map(cell => "{cell}") }
+}
+
+fn is_number(cell: Str) -> Bool { cell.trim().to_float() is not none }
 
 fn invalid_line(line: Int, reason: Str) -> Invalid { Invalid { message: "line {line}: {reason}" } }
 
