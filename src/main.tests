@@ -163,6 +163,38 @@ test "a short row that begins with # isn't skipped in silence" with scenarios {
   })
 }
 
+test "ditto marks can't join a row to one that's commented out" with scenarios {
+  hidden = "star.csv: line 3: a quote isn't closed before a line that looks like another row"
+  with_tool(() => {
+    write_file(
+      "star.csv",
+      "bjd,filter,brightness,uncertainty\n2460001.5,V,7.1,0.01\n2460002.5,\",7.2,0.01\n"
+        + "#2460003.5,\",99.9,0.5\n2460004.5,V,7.4,0.01\n",
+    )
+    expect run_command("correct star.csv") == failure(1, hidden)
+
+    write_file(
+      "star.csv",
+      "bjd,brightness,uncertainty,note\n2460001.5,7.1,0.01,clear\n2460002.5,7.2,0.01,\"\n"
+        + "#2460003.5,7.3,0.01,\"\n2460004.5,7.4,0.01,haze\n",
+    )
+    expect run_command("fold star.csv --period 2") == failure(1, hidden)
+  })
+}
+
+test "a note's later line may begin with #, if it looks like no row" with scenarios {
+  with_tool(() => {
+    write_file(
+      "star.csv",
+      "bjd,brightness,uncertainty,note\n2460001.5,7.1,0.01,\"haze, and comparison star\n"
+        + "#2 was hidden\"\n2460002.5,7.2,0.01,clear\n",
+    )
+    expect run_command("correct star.csv") == CommandResult {
+      stdout: "bjd,brightness,uncertainty\n2460001.5,7.1,0.01\n2460002.5,7.2,0.01\n",
+    }
+  })
+}
+
 // What a log's first cell may hold, some of which a CSV reader takes for more than text.
 table Label | cell: Str {
   empty     | ""
