@@ -72,6 +72,20 @@ test "a note on one line may list numbers" {
     == parse("jd,brightness,uncertainty\n1,7,0.1")
 }
 
+test "stray quotes can't hide a row whose cells are out of line, or aren't numbers" {
+  hidden = "line 2: a quote isn't closed before a line that looks like another row"
+  start = "jd,brightness,note,uncertainty\n"
+  expect refusal(start + "1,7,\",0.1\n{each("#", "")}2,\",0.5") == hidden
+  expect refusal(start + "1,7,\"V,0.1\n{each("#", "")}N/A,<12,V\",0.5") == hidden
+}
+
+test "a real note is accepted, though it has some of the looks of stray quotes" {
+  note = each("\n", "\nhaze, moon\n", "haze,\n", "haze, moon, wind\n#2 was hidden", "a\n6.5, 7.1")
+  expect parse("jd,note,brightness,uncertainty\n1,\"{note}\",7,0.1")
+    == parse("jd,brightness,uncertainty\n1,7,0.1")
+  expect parse("jd,brightness,uncertainty,note\n1,7,0.1,\"\n# haze,\"").measurements.size == 1
+}
+
 test "a header that can't be used is refused" {
   expect refusal("# nothing\n") == "there's no header row"
   expect refusal("jd,brightness") == "the header has no column named uncertainty"
@@ -266,4 +280,42 @@ test "a # line below the header is skipped as a row just if it has a row's comma
   is_row = jottings.size >= width or jottings.count(each => each.is_number) >= 2
   expect curve.measurements.size == 1
   expect curve.skipped_lines == List.filled(if is_row { 1 } else { 0 }, 3)
+}
+
+// A pair of stray quotes in the notes. `max_cut` is how many cells their lines may leave off. Any
+// shorter, and they'd be just like the lines of a real note.
+table Strays | opening: Str | closing: Str | max_cut: Int {
+  dittos     | "\""         | "\""         | 2
+  words      | "\"V"        | "V\""        | 0
+}
+
+// Each of a line's numbers is its line number, which tells where a measurement's came from.
+fn typed_line(columns: [Text], number: Int, note: Str, cut: Int) -> Text {
+  columns[..columns.size - cut]
+    .map(column => if column == "note" { "{note}" } else { "{number}" })
+    .join(",")
+}
+
+// The harm would be a measurement that nobody made, or one that's lost unawares.
+test "wherever stray quotes are, no line gets another's numbers or is lost in silence" (
+  layout: Layout,
+  strays: Strays,
+) {
+  columns = layout.columns()
+  var lines: List<Text> = [typed_line(columns, 2, strays.opening, cut: each(0..=strays.max_cut))]
+  if each(false, true) { lines.push(typed_line(columns, 3, "V", cut: each(0..=3))) }
+  lines.push(typed_line(columns, lines.size + 2, strays.closing, cut: each(0..=strays.max_cut)))
+
+  var body = ""
+  for line in lines { body.add("{each("", "#")}{line}\n") }
+  curve = parse(layout.file(body)) catch _ {
+    expect body.lines().any(line => not line.starts_with("#"))
+    return
+  }
+
+  expect curve.measurements.all(each => each.time == each.brightness == each.uncertainty)
+  seen = curve.measurements.map(each => each.time) + curve.skipped_lines.map(line => F64(line))
+  for i, line in lines {
+    if line.count("{i + 2}") >= 2 { expect seen.has(F64(i + 2)) }
+  }
 }
