@@ -22,6 +22,7 @@ None.
     With no dates, all of them are used.
 12. My dates go by corrected times, so a file and its corrected copy give the same answer between them.
 13. A row outside my dates still stops the run if it's outside the table, or can't be read.
+14. Each measurement's three numbers come from one row of my file.
 
 ## Other rules that a user would notice
 - The `bjd` column is the mark of a corrected file. A file with both `jd` and `bjd` counts as
@@ -31,7 +32,11 @@ None.
   spreadsheet's `#N/A`.
 - A quoted cell may run over several lines, but a row is refused if two of its lines each have enough
   commas or numbers to be a row, or if that cell has three numbers between its commas. Stray quotes,
-  such as ditto marks, would otherwise hide the rows between them.
+  such as ditto marks, would otherwise hide the rows between them. A `#` at the start of a line in
+  that cell doesn't get it off, and two numbers are then enough on that line.
+- Such a row is also refused, however short its lines are, if its last line has a number and both
+  quotes stand alone as ditto marks do, so that the cell begins and ends with a comma or a new line,
+  and not with two new lines.
 - The table covers its first and last times. It needs two rows or more, and is refused if a coordinate
   is beyond 2 au, which means that it's in another unit.
 - A table gets one warning if any of its rows is under 0.95 or over 1.05 au from the barycenter, or

@@ -156,13 +156,13 @@ minute if it lasts minutes.
 The numbers are those of the rules in NOTES.md. For all of them, reading the options and printing the
 reports, rows, flags and warnings are only tested. REVIEWS.md has the known bugs.
 
-**Reading (6).** Proved: once a file is split into rows and cells, each row becomes one measurement,
+**Reading (6, 14).** Proved: once a file is split into rows and cells, each row becomes one measurement,
 in order, with the three numbers in its own columns, or else the file is refused. A file counts as
 corrected just if it has a `bjd` column. Checked on every call: a file has at least as many rows as
 lines that look like rows, which are those that have enough commas or three numbers, and don't begin
-with `#`. Only tested: the splitting, reading a number's digits, and that a good file is accepted.
-**Nothing proves that a row's numbers all come from one line.** Two stray quotes can join a row to a
-later one that begins with `#`, and give it that one's numbers with no warning.
+with `#`. Only tested: the splitting, reading a number's digits, which `#` lines are warned of, that
+stray quotes can't give a row another's numbers, and that a good file is accepted. A short line that
+opens a quote before a word can't be told from the start of a real note, and is read as one.
 
 **Correcting (1, 2).** Proved: a file's measurements are kept exactly as they are if it's marked as
 corrected. Otherwise each time gets the interpolated offset toward the star added once. None is lost,

@@ -4,7 +4,7 @@
 Three bugs were found, by running the built program. None is in `--from` or `--to`.
 
 ### Bugs, worst first
-**1. Two ditto marks can give a row the numbers of a commented-out one, with no warning.** Run
+**1. (Fixed.) Two ditto marks can give a row the numbers of a commented-out one, with no warning.** Run
 `correct` on this:
 
     bjd,filter,brightness,uncertainty

@@ -21,7 +21,7 @@ pub type Sheet {
   pub readonly skipped_lines: List<Int>,
 }
 
-pub type Row { pub readonly line: Int, cells: List<Text> }
+pub type Row { pub readonly line: Int, last_line: Int, cells: List<Text> }
 pub type Column { name: Text, index: Int }
 
 pub fn parse(text: Str) -> Sheet {
@@ -59,8 +59,12 @@ fn read_rows(lines: [Str]) -> (List<Row>, List<Int>) {
   for i, line in lines {
     if is_comment(line) and not reader.is_mid_row() { comments.push(i + 1) }
     match reader.add_line(if line.is_blank() { "" } else { line }) {
-      :row if reader.row.any(cell => hides_row(cell)) => fail invalid_line(reader.line, hidden_row)
-      :row => rows.push(Row { line: reader.line, cells: reader.row.map(cell => "{cell.trim()}") })
+      :row => {
+        cells = reader.row.map(cell => "{cell.trim()}")
+        row = Row { line: reader.line, last_line: i + 1, cells }
+        if reader.row.any(cell => hides_row(cell, line)) { fail row.invalid(hidden_row) }
+        rows.push(row)
+      }
       :need_input => {}
       :invalid(kind) => fail invalid_line(reader.error_line(), "{kind.message()}")
     }
@@ -85,7 +89,12 @@ fn refuse_hidden_rows(lines: [Str], rows: [Row], width: Int) {
     invariant lines[..start].count(line => looks_like_row(line, width)) <= i
 
     end = if rows.get(i + 1) is some(next) { next.line - 1 } else { lines.size }
-    if lines[start..end].count(line => looks_like_row(line, width)) > 1 {
+
+    // Inside a quoted cell, a # makes no comment, and nothing would count that line as skipped.
+    marked = lines[row.line..row.last_line].count(
+      line => is_comment(line) and has_cells_of_row(line.trim_prefix("#"), width)
+    )
+    if lines[start..end].count(line => looks_like_row(line, width)) + marked > 1 {
       fail row.invalid(hidden_row)
     }
 
@@ -94,7 +103,22 @@ fn refuse_hidden_rows(lines: [Str], rows: [Row], width: Int) {
 }
 
 // Between two stray quotes lie the end of one row and the start of another, however those look.
-fn hides_row(cell: Str) -> Bool { cell.has('\n') and has_numbers_of_row(cell) }
+// `last_line` is the one on which the cell's row ends.
+fn hides_row(cell: Str, last_line: Str) -> Bool {
+  if not cell.has('\n') { return false }
+  uncommented = cell.replace("\n#", "\n")
+  has_numbers_of_row(uncommented)
+    or cell.lines()[1..].any(line => is_comment(line) and is_short_row(line))
+    or (is_between_dittos(uncommented) and count_numbers(last_line) > 0)
+}
+
+// A ditto mark is a cell by itself, so a comma or the end of a line is on each side of it. A real
+// note may begin and end with a new line, though.
+fn is_between_dittos(cell: Str) -> Bool {
+  text = cell.trim_chars(" ")
+  (first, last) = (text[0], text[text.size - 1])
+  cell_ends.has(first) and cell_ends.has(last) and (first == ',' or last == ',')
+}
 
 // `width` is the number of cells in the header.
 fn looks_like_row(line: Str, width: Int) -> Bool {
@@ -111,8 +135,10 @@ fn has_numbers_of_row(text: Str) -> Bool {
   text.split_in(cell_ends).filter(cell => is_number(cell)).size >= min_numbers
 }
 
-fn is_short_row(comment: Str) -> Bool {
-  cells_of(comment.trim_prefix("#")).count(cell => is_number(cell)) >= min_numbers_of_short_row
+fn is_short_row(comment: Str) -> Bool { count_numbers(comment) >= min_numbers_of_short_row }
+
+fn count_numbers(line: Str) -> Int {
+  cells_of(line.trim_prefix("#")).count(cell => is_number(cell))
 }
 
 // A comment needn't be valid CSV, and is then split at every comma.
