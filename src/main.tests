@@ -477,6 +477,55 @@ test "a short list shows its own pairs, and then points to the unlisted peaks" w
   })
 }
 
+// A star with a period of 2.01 days, seen at exactly the same time each night.
+const nine_nights_rows = """
+  2460000.5,10.32,0.01 2460001.5,9.71,0.05 2460002.5,10.38,0.1 2460003.5,9.72,0.05
+  2460004.5,10.28,0.02 2460005.5,9.67,0.02 2460006.5,10.31,0.02 2460007.5,9.75,0.05
+  2460008.5,10.28,0.02
+  """
+
+test "the best peak of an exactly nightly schedule is found, with or without a range"
+    with scenarios {
+  options = each("", "--min-period 1", "--min-period 2", "--min-period 1 --max-period 2")
+  with_tool(() => {
+    write_rows(nine_nights_rows)
+    best = read_ranking(run_command("find star.csv {options}").stdout)[0]
+    expect best.period.is_near(2.0, 0.01) and best.power == 0.9952
+  })
+}
+
+test "a range that ends on that peak's side has its best at the edge" with scenarios {
+  with_tool(() => {
+    write_rows(nine_nights_rows)
+    expect run_command("find star.csv --min-period 2.01 --top 1") == CommandResult {
+      stdout: """
+        Measurements: 9 over 8 days
+        Searched:     periods from 2.01 to 8 days, at 31 frequencies
+
+        Rank  Period (days)  Cycles/day  Power   Amplitude  Flags
+          #1  2.01           0.49751244  0.9952  0.409      possible alias of an unlisted peak; edge of range
+
+        Use --top 5 to see the unlisted peaks.
+
+        The power is still rising at an edge of the range. Try a wider --min-period or --max-period.
+
+        """,
+    }
+  })
+}
+
+test "the best peak is found in a range that has just two frequencies" with scenarios {
+  with_tool(() => {
+    write_rows(
+      "2460000.501,9.82,0.01 2460001.501,9.83,0.01 2460002.5,9.84,0.01 2460003.502,9.82,0.01 "
+        + "2460004.501,9.84,0.01 2460005.503,9.81,0.01 2460006.501,9.82,0.01"
+    )
+    report = run_command("find star.csv --min-period 0.498 --max-period 0.502").stdout
+    best = read_ranking(report)[0]
+    expect best.period.is_near(0.50018453, 1e-7) and best.power == 0.9647
+  })
+}
+
 test "a fit that swings more than the star was seen to is flagged" with scenarios {
   with_tool(() => {
     write_star(
