@@ -224,6 +224,76 @@ test "the higher top of a flat peak is found, though the grid only shows the oth
   expect_peaks_of_model(:two_seasons, seed: 48212, halves: 4)
 }
 
+type Nights = Int where 5 <= it <= 14
+
+// How far a measurement may be from the same time each night.
+table Punctuality | days: F64 {
+  exact           | 0.0
+  a_second        | 1e-5
+  minutes         | 3e-3
+}
+
+// A peak may be at any scale around a frequency that the schedule hides, so the probes close in on
+// that. The ranges are wide and narrow, and some begin right on it.
+fn expect_best_is_found(nights: Nights, punctuality: Punctuality, halves: Halves, seed: Int) {
+  var rng = random.new(seed)
+  times = List.filled_by(nights, night => first_day + F64(night) + punctuality.days * rng.float())
+  hidden = F64(halves) / 2.0
+  series = series_of(with_noise(wave(times, period: 1.005 / hidden), seed))
+  probes = List
+    .filled_by(100, i => 0.25 * 0.85.powi(i))
+    .flat_map(offset => [hidden - offset, hidden + offset])
+    .map(frequency => (frequency, series.fit(frequency).power))
+
+  for below in [0.0, 0.001, 0.004, 0.125, 0.375] {
+    for above in [0.001, 0.004, 0.02, 0.25] {
+      trials = grid.for_periods(1.0 / (hidden + above), 1.0 / (hidden - below), series.span)
+      best = find(series, trials, 1)[0]
+      expect trials.first <= best.frequency <= trials.last() + 1e-12
+      for (frequency, power) in probes {
+        // The margin is half of the last digit that the report shows.
+        if trials.first <= frequency <= trials.last() { expect power <= best.power + 5e-5 }
+      }
+    }
+  }
+}
+
+// The harm would be to miss the period that fits best, or to list it as worse than it is.
+test "on a regular schedule, no period in the range fits better than the first candidate" (
+  nights: Nights,
+  punctuality: Punctuality,
+  halves: Halves,
+  seed: u16,
+) {
+  expect_best_is_found(nights, punctuality, halves, seed)
+}
+
+test "a flat peak, a steep one and one between a grid's only two points are all found" {
+  expect_best_is_found(nights: 7, :exact, halves: each(1, 3), seed: 13)
+  expect_best_is_found(nights: 7, :minutes, halves: 2, seed: 8)
+  expect_best_is_found(nights: 10, :minutes, halves: 2, seed: 35)
+}
+
+test "a top where a wave is only just seen well enough to fit is found" {
+  (nights, seed) = each((5, 1319), (7, 1980), (5, 2823), (5, 2841))
+  expect_best_is_found(nights, :minutes, halves: 2, seed)
+}
+
+test "a top on the brink of where a wave is too hidden to fit keeps its power" {
+  measurements = [
+    Measurement { time: 2460000.5000009, brightness: 9.99, uncertainty: 0.1 },
+    Measurement { time: 2460001.5000003, brightness: 9.99, uncertainty: 0.1 },
+    Measurement { time: 2460002.5000003, brightness: 9.9, uncertainty: 0.1 },
+    Measurement { time: 2460003.5000011, brightness: 9.92, uncertainty: 0.1 },
+    Measurement { time: 2460004.5000001, brightness: 9.82, uncertainty: 0.05 },
+  ]
+
+  second = search(measurements, 0.9551870368803905, series_of(measurements).span, 2)[1]
+  expect second.frequency.is_near(0.5, 1e-5)
+  expect second.power.is_near(model_power(measurements, second.frequency), 1e-5)
+  expect second.power >= model_power(measurements, 0.49999925)
+}
+
 test "a narrow peak has the same digits in a short list as in a long one" {
   measurements = with_noise(wave(Campaign.same_minutes.times(5), period: 1.7), 5)
   expect search(measurements, 0.9, 3.0, 3) == search(measurements, 0.9, 3.0, 100).first_items(3)
