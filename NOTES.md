@@ -8,7 +8,8 @@ None.
    times, and every other time gets Earth's offset toward the star, divided by the speed of light.
 2. An uncorrected time outside my table of Earth's positions is refused, and never guessed at.
 3. An uncertain measurement counts for less than a precise one.
-4. The candidates are the periods at which a sine wave fits my measurements best, best first.
+4. The candidates are the periods in my range at which a sine wave fits my measurements best, best
+   first, wherever I put the range's ends. Speed never costs me one.
 5. A listed candidate that's a strong rhythm of my schedule from another listed one, or from any of
    the best five, is flagged as a possible alias.
 6. None of my measurements is dropped in silence. A row that can't be used stops the run, and one
@@ -61,7 +62,8 @@ None.
   grid is made finer, since peaks there can be far narrower. Such a peak is ranked by its power like
   any other, even if its amplitude is far more than the star was seen to vary.
 - The part of a wave that the times hide almost wholly, so that it varies by under 1e-5 of its
-  amplitude, isn't fitted. Beyond the span, that limit shrinks with the square of the frequency.
+  amplitude, isn't fitted. Beyond the span, that limit shrinks with the square of the frequency. The
+  power jumps at that limit, and a peak's top may be right at the jump.
 - Tops that are within 0.2/span of each other count as one peak, and the highest is listed. A bump
   isn't listed if the power is higher within 0.2/span of it.
 - Of candidates whose powers agree to six places, the longer period comes first.

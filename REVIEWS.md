@@ -20,7 +20,7 @@ Three bugs were found, by running the built program. None is in `--from` or `--t
 - Also seen: with the marks in a last column of notes (`2460002.5,7.2,0.01,"` and then
   `#2460003.5,7.3,0.01,"`), the numbers are right, but there's no refusal, nor a warning of the `#` row.
 
-**2. On an exactly nightly schedule, `find` can miss the best peak altogether.** Run
+**2. (Fixed.) On an exactly nightly schedule, `find` can miss the best peak altogether.** Run
 `find --min-period 1 --top 50` on this, a made-up star with a period of 2.01 days:
 
     bjd,brightness,uncertainty
@@ -97,7 +97,7 @@ minutes apart, as a space telescope takes them. Run `find --top 200` on it:
 - Seen: 118 s, nearly all on one of four cores, for the right period and no aliases. `--top 100` takes
   29 s, and `--top 50` takes 7 s. These are single runs.
 
-**5. In a very narrow range of periods, `find` can miss the best peak.** Run
+**5. (Fixed.) In a very narrow range of periods, `find` can miss the best peak.** Run
 `find --min-period 0.498 --max-period 0.502 --top 50` on this. Unlike bug 2's, its times aren't exactly
 regular:
 

@@ -6,10 +6,6 @@ import ./zoom { Top }
 
 pub type Count = Int where it >= 1, "must be at least 1"
 
-// A peak's top can lie between two grid points, and be higher than both. So every peak that
-// reaches this share of the last place's power could still take that place.
-const contender_share = 0.9
-
 // A peak has to top this many steps of the grid on each side. So a bump on its flank isn't another,
 // and nor is the far side of the notch that an exact schedule cuts where it hides half of a wave.
 const peak_reach = 2.0
@@ -84,7 +80,7 @@ fn is_same_peak(a: Candidate, b: Candidate, margin: F64) -> Bool {
 // Returns the tops of the peaks that may be among the highest `count`, some of them more than once.
 fn contenders(series: Series, trials: Grid, count: Count) -> List<Top> {
   sweep = series.sweep(trials)
-  min_power = contender_share * last_place(sweep.powers, count) - power_unit
+  min_power = last_place(sweep.powers, count) - power_unit
   zoom.tops(series, trials, sweep, min_power).filter(top => stands_out(top, trials, sweep.powers))
 }
 

@@ -40,6 +40,9 @@ pub fn is_peak(values: [F64], index: Int, reach: Int) -> Bool {
     and around(values, index, reach).all(other => other <= own)
 }
 
+// No grid from `for_periods` has a longer step.
+pub fn max_step(span: F64) -> F64 { 1.0 / steps_per_peak / span }
+
 pub fn longest_period(span: F64) -> F64 { F64(max_spans) * span }
 
 // Returns a grid that's fine enough for measurements that span this many days. It stops at

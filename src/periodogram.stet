@@ -26,7 +26,13 @@ pub data Fit { power: F64, amplitude: F64 }
 // `powers` has the power at each frequency of a grid. `dips` has the positions at which the times
 // nearly hide a wave, as when they all fall at one or two points of its cycle. The fit then rests
 // on small differences of phase, so a peak there can be far narrower than the grid's step.
-pub data Sweep { powers: List<F64>, dips: List<Int> }
+// `brinks` has those at which part of a wave is too well hidden to fit, but may not be within a
+// step. The power jumps there, so its top can be at the very brink.
+pub data Sweep { powers: List<F64>, dips: List<Int>, brinks: List<Int> }
+
+// How well the times show a wave. `visibility` is the product of its two parts' variances, and
+// `clearance` is the lesser of them over the floor, so that part is fitted if it's above 1.
+data Exposure { visibility: F64, clearance: F64 }
 
 // The points' times count from the most precise measurement. Its terms in the sums are then exactly
 // 0, so it can't round the others away, however much heavier it is. Their residuals are distances
@@ -134,28 +140,43 @@ pub fn Series.fit(self, frequency: F64) -> Fit {
 
 pub fn Series.sweep(self, trials: Grid) -> Sweep {
   var powers = List.filled(trials.size, 0.0)
-  var dips = List.filled(trials.size.ceil_div(sums.block_size), List<Int>())
-  parallel.each_index(dips.size, k => {
-    dips[k] = @sweep_block(trials, k * sums.block_size, edit powers.chunk_up_to(k, sums.block_size))
+  var marks = List.filled(trials.size.ceil_div(sums.block_size), (List<Int>(), List<Int>()))
+  parallel.each_index(marks.size, k => {
+    marks[k] =
+      @sweep_block(trials, k * sums.block_size, edit powers.chunk_up_to(k, sums.block_size))
   })
 
-  Sweep { powers, dips: dips.join([]) }
+  Sweep { powers, dips: marks.flat_map(each => each.0), brinks: marks.flat_map(each => each.1) }
 }
 
-// Fills in the powers from the position `start` on, and returns the dips among them.
-fn Series.sweep_block(self, trials: Grid, start: Int, edit powers: [F64]) -> List<Int> {
+// Fills in the powers from the position `start` on, and returns the dips and the brinks among them.
+fn Series.sweep_block(
+  self,
+  trials: Grid,
+  start: Int,
+  edit powers: [F64],
+) -> (List<Int>, List<Int>) {
   block = sums.add_up(@points, Grid { ..trials, first: trials.at(start), size: powers.size })
-  var visibilities = [0.0; sums.block_size], dips = List<Int>()
+  var visibilities = [0.0; sums.block_size], clearances = [0.0; sums.block_size]
   for i in 0..powers.size {
-    (fit, visibility) = @solve(block, i, trials.at(start + i))
-    (powers[i], visibilities[i]) = (fit.power, visibility)
+    (fit, exposure) = @solve(block, i, trials.at(start + i))
+    (powers[i], visibilities[i], clearances[i]) =
+      (fit.power, exposure.visibility, exposure.clearance)
   }
 
+  var dips = List<Int>(), brinks = List<Int>()
   for i in 0..powers.size {
     if is_dip(visibilities[..powers.size], i) { dips.push(start + i) }
+    if is_brink(clearances[..powers.size], i) { brinks.push(start + i) }
   }
 
-  dips
+  (dips, brinks)
+}
+
+// The clearance may rise above 1 just between two steps, by about as much as it changes in one.
+fn is_brink(clearances: [F64], index: Int) -> Bool {
+  own = clearances[index]
+  own <= 1.0 and grid.around(clearances, index, 1).any(other => own + (other - own).abs() > 1.0)
 }
 
 // A slope down to either end counts too, since the bottom may lie just beyond it.
@@ -167,8 +188,7 @@ fn is_dip(visibilities: [F64], index: Int) -> Bool {
 
 // Turns the phase so that the cosine and the sine are uncorrelated, as Lomb's time offset does, and
 // fits each of them alone. On a regular schedule, one or both can be constant and explain nothing.
-// Also returns the wave's visibility, which is the product of their variances.
-fn Series.solve(self, block: Sums, index: Int, frequency: F64) -> (Fit, F64) {
+fn Series.solve(self, block: Sums, index: Int, frequency: F64) -> (Fit, Exposure) {
   (mean_c, mean_s) = (block.c[index] / @total_weight, block.s[index] / @total_weight)
   cc = block.cc[index] / @total_weight - mean_c * mean_c
   cs = block.cs[index] / @total_weight - mean_c * mean_s
@@ -180,10 +200,11 @@ fn Series.solve(self, block: Sums, index: Int, frequency: F64) -> (Fit, F64) {
   floor = @noise_floor * min(frequency * @span, 1.0).powi(4)
 
   turn = (2.0 * cs).atan2(cc - ss) / 2.0
-  var explained = 0.0, squared_amplitude = 0.0, visibility = 1.0
+  var explained = 0.0, squared_amplitude = 0.0, visibility = 1.0, least = 1.0
   for (x, y) in [(turn.cos(), turn.sin()), (-turn.sin(), turn.cos())] {
     wave_variance = x * x * cc + 2.0 * x * y * cs + y * y * ss
     visibility *= max(wave_variance, floor)
+    least = min(least, wave_variance)
     if wave_variance <= floor { continue }
     covariance = x * rc + y * rs
     coefficient = covariance / wave_variance
@@ -191,5 +212,6 @@ fn Series.solve(self, block: Sums, index: Int, frequency: F64) -> (Fit, F64) {
     squared_amplitude += coefficient * coefficient
   }
 
-  (Fit { power: explained / @variance, amplitude: @scale * squared_amplitude.sqrt() }, visibility)
+  fit = Fit { power: explained / @variance, amplitude: @scale * squared_amplitude.sqrt() }
+  (fit, Exposure { visibility, clearance: least / floor })
 }

@@ -7,6 +7,10 @@ import ./periodogram { Series, Sweep }
 const zoom_rounds = 7
 const zoom_factor = 8
 
+// A peak's top can lie between two grid points, and be higher than both. So a peak that has this
+// share of some power on the grid could still reach it.
+const contender_share = 0.9
+
 // The power can turn quickly up to this many steps from the bottom of a dip.
 const dip_reach = 3
 
@@ -15,17 +19,27 @@ const dip_reach = 3
 const edge_reach = 2.0
 const min_rise_over_edge = 1e-7
 
+// Two powers that are this close may differ only by their rounding errors.
+const rounding = 1e-8
+
 // `power` is the highest that was seen on the way up.
 pub data Top { frequency: F64, power: F64, is_at_edge: Bool }
 
 // A grid over all or part of the searched range, and which of the range's ends it has.
 data View { trials: Grid, has_first: Bool = true, has_last: Bool = true }
 
-// Returns the tops of the peaks that reach `min_power` before they're climbed. The same top may be
-// found twice. `sweep` is that of `trials`.
+// Returns the tops that reach `min_power`, and some that don't. The same top may be found twice.
+// `sweep` is that of `trials`.
 pub fn tops(series: Series, trials: Grid, sweep: Sweep, min_power: F64) -> List<Top> {
-  survey(series, View { trials }, sweep, min_power, zoom_rounds)
-    .map(top => edge_or(top, trials, sweep.powers))
+  whole = View { trials }
+  var found = survey(series, whole, sweep, min_power, zoom_rounds)
+
+  // A grid of just its two ends can't show a dip between them.
+  if trials.size == 2 {
+    found = with_higher(series, found, look_closer(series, whole, 0, min_power, zoom_rounds))
+  }
+
+  found.map(top => edge_or(top, trials, sweep.powers))
 }
 
 // Returns an end of the range in place of a top that can't be told from it.
@@ -44,27 +58,62 @@ fn edge_or(top: Top, trials: Grid, powers: [F64]) -> Top {
 // Climbs the view's peaks, and zooms in on its dips until they're wide enough for steps to follow.
 fn survey(series: Series, view: View, sweep: Sweep, min_power: F64, rounds: Int) -> List<Top> {
   dips = sweep.dips[..if rounds > 0 { sweep.dips.size } else { 0 }]
+  var narrow = parallel.map(dips, dip => look_closer(series, view, dip, min_power, rounds)).join([])
+  narrow.sort_by(top => top.frequency)
+
+  // A peak or a top that's inside a dip's finer view is left to that view. If both kept it, its
+  // last digits would depend on whether the peak here was a contender. But that view has to have
+  // found it, since rounding errors can move a flat peak's top to the view's end.
   var peaks = List<Int>()
   for i, power in sweep.powers {
-    if power < min_power or not grid.is_peak(sweep.powers, i, 1) { continue }
+    if not is_contender(sweep.powers, i, min_power) { continue }
 
     // At an end of the view, the slope may just go on rising.
     is_enclosed = 0 < i < view.trials.size - 1 or view.is_at_edge(i)
-    if is_enclosed and not has_dip_within(dips, F64(i), 1.0) { peaks.push(i) }
+    is_taken =
+      has_dip_within(dips, F64(i), 1.0) and is_matched(series, view.top_at(i, power), narrow)
+    if is_enclosed and not is_taken { peaks.push(i) }
   }
 
-  // A top that's inside a dip's finer view is left to that view. If both kept it, its last digits
-  // would depend on whether the peak here reached `min_power`.
   inside = F64(dip_reach) - 1.0 / F64(zoom_factor)
   var found = parallel.map(peaks, i => climb(series, view, sweep.powers, i))
-  found.retain(top => not has_dip_within(dips, view.trials.position_of(top.frequency), inside))
-  narrow = parallel.map(dips, dip => {
-    closer = view.around(dip, dip_reach)
-    survey(series, closer, series.sweep(closer.trials), min_power, rounds - 1)
+  found.retain(top => {
+    is_inside = has_dip_within(dips, view.trials.position_of(top.frequency), inside)
+    not (is_inside and is_matched(series, top, narrow))
   })
 
-  for each in narrow { found.extend(each) }
-  found
+  brinks = sweep.brinks.filter(brink => not has_dip_within(dips, F64(brink), 1.0))
+  with_higher(series, found + narrow, parallel.map(brinks, i => follow_brink(series, view, i)))
+}
+
+// Whether there's a peak at this position whose top could reach `min_power`.
+fn is_contender(powers: [F64], index: Int, min_power: F64) -> Bool {
+  // A steep peak can rise by as much as it falls in a step.
+  own = powers[index]
+  is_high = own >= contender_share * min_power
+    or grid.around(powers, index, 1).any(other => own + (own - other) >= min_power)
+  is_high and grid.is_peak(powers, index, 1)
+}
+
+fn look_closer(series: Series, view: View, dip: Int, min_power: F64, rounds: Int) -> List<Top> {
+  closer = view.around(dip, dip_reach)
+  survey(series, closer, series.sweep(closer.trials), min_power, rounds - 1)
+}
+
+// Adds those of `others` that aren't matched by a top that was found.
+fn with_higher(series: Series, take found: List<Top>, others: [Top]) -> List<Top> {
+  found.sort_by(top => top.frequency)
+  higher = others.filter(top => not is_matched(series, top, found))
+  found + higher
+}
+
+// Whether a top that was found is as high, and within a step of the whole range's grid. `found` has
+// to be in order of frequency.
+fn is_matched(series: Series, own: Top, found: [Top]) -> Bool {
+  reach = grid.max_step(series.span)
+  first = found.partition_point(top => top.frequency < own.frequency - reach)
+  end = found.partition_point(top => top.frequency <= own.frequency + reach)
+  found[first..end].any(top => top.power >= own.power - rounding)
 }
 
 fn has_dip_within(dips: [Int], position: F64, steps: F64) -> Bool {
@@ -76,15 +125,44 @@ fn climb(series: Series, start: View, start_powers: [F64], index: Int) -> Top {
   // A flat peak can have a second top between two points, so the first zoom takes in more of it.
   var reach = if grid.is_peak(start_powers, index, 2) { 2 } else { 1 }
   var view = start, best = index, highest = start_powers[index]
+  var path: List<Top> = [start.top_at(index, highest)]
   for _ in 0..zoom_rounds {
     view = view.around(best, reach)
     powers = series.sweep(view.trials).powers
     best = powers.find_max_by(power => power) else panic("a grid has frequencies")
     highest = max(highest, powers[best])
+    path.push(view.top_at(best, highest))
     reach = 1
   }
 
-  Top { frequency: view.trials.at(best), power: highest, is_at_edge: view.is_at_edge(best) }
+  // A climb can end so near a brink that rounding errors take a second fit there over it. An
+  // earlier round's place is then better.
+  last = path[path.size - 1]
+  if series.fit(last.frequency).power >= highest - rounding { return last }
+  safest = path.max_by(top => series.fit(top.frequency).power) else panic("a climb has a start")
+  Top { ..safest, power: highest }
+}
+
+// Closes in on a jump in the power, and returns the best place beside it.
+fn follow_brink(series: Series, start: View, index: Int) -> Top {
+  var view = start, brink = index
+  var best = view.top_at(brink, series.fit(view.trials.at(brink)).power)
+  for _ in 0..zoom_rounds {
+    view = view.around(brink, 1)
+    Sweep { powers, brinks, .. } = series.sweep(view.trials)
+    brink = brinks.max_by(i => grid.around(powers, i, 1).max() else panic("a brink has a power"))
+      else break
+    for i in max(brink - 1, 0)..min(brink + 2, powers.size) {
+      power = series.fit(view.trials.at(i)).power
+      if power > best.power { best = view.top_at(i, power) }
+    }
+  }
+
+  best
+}
+
+fn View.top_at(self, index: Int, power: F64) -> Top {
+  Top { frequency: @trials.at(index), power, is_at_edge: @is_at_edge(index) }
 }
 
 // Returns a finer view of `reach` steps on each side of this position.
