@@ -186,7 +186,8 @@ periodogram then uses those weights correctly.
 grid of frequencies. Each is one of the peaks that were found. A peak that was found is left out only
 if it's beside a listed one that's as high, or the list is full of ones that are as high. Only tested,
 against a plain model: finding the peaks and their powers. **Nothing proves that the best peak is
-found.** That's tested on random, bunched and regular schedules, in wide and narrow ranges.
+found.** That's tested on random, bunched and regular schedules, in wide and narrow ranges, and so is
+the shortcut that passes over a peak that can't make the list.
 
 **Aliases (5, 7).** Proved: the search asks for five candidates or more, however few are listed, and
 compares all that it gets. Two are paired as possible aliases if the difference or the sum of their

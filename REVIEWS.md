@@ -40,7 +40,7 @@ Three bugs were found, by running the built program. None is in `--from` or `--t
   and 2.79 days. With no options, #1 is 0.66666648 days at 0.9952, though a tie goes to the longer period.
 - It's rare: 3 of 16,059 searches of such stars. One with 60 nights gave 0.1510 in place of 0.9664.
 
-**3. A few precise measurements among many rough ones make `find` take minutes.** This writes ten
+**3. (Fixed.) A few precise measurements among many rough ones make `find` take minutes.** This writes ten
 years of estimates by eye, and four good measurements. Run `find` on it, with no options:
 
     import math, random

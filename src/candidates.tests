@@ -311,6 +311,22 @@ test "a short list is the start of a longer one, and of the list of every peak" 
   expect search(measurements, 0.9, 3.0, length) == every_peak.first_items(length)
 }
 
+type Precise = Int where 1 <= it <= 8
+
+// With no last place to reach, the list of every peak rules none out.
+test "a short list loses no peak if a few measurements have most of the weight" (
+  precise: Precise,
+  is_one_night: Bool,
+  length: Length,
+  seed: u16,
+) {
+  frames = random_times(precise, if is_one_night { 0.2 } else { 30.0 }, Int(seed) + 1)
+  measurements = wave(frames, period: 1.7, uncertainty: 0.002)
+    + with_noise(wave(random_times(25, 30.0, seed), period: 1.7), seed)
+  every_peak = search(measurements, 0.7, 9.0, 1_000_000)
+  expect search(measurements, 0.7, 9.0, length) == every_peak.first_items(length)
+}
+
 test "there's a candidate that's as good as any point of the grid, however odd the data" (
   rows: List<(u8, Brightness, Uncertainty)>,
 ) {

@@ -23,12 +23,13 @@ pub type Unusable = too_few_times | constant_brightness
 // half of the wave's range, in the units of the brightness.
 pub data Fit { power: F64, amplitude: F64 }
 
-// `powers` has the power at each frequency of a grid. `dips` has the positions at which the times
-// nearly hide a wave, as when they all fall at one or two points of its cycle. The fit then rests
-// on small differences of phase, so a peak there can be far narrower than the grid's step.
-// `brinks` has those at which part of a wave is too well hidden to fit, but may not be within a
-// step. The power jumps there, so its top can be at the very brink.
-pub data Sweep { powers: List<F64>, dips: List<Int>, brinks: List<Int> }
+// The power and the visibility at each frequency of a grid, and two lists of positions on it.
+// - At a dip, the times nearly hide a wave, as when they all fall at one or two points of its
+//   cycle. The fit then rests on small differences of phase, so a peak there can be far narrower
+//   than the grid's step.
+// - At a brink, part of a wave is too well hidden to fit, though within a step it may be fitted
+//   again. The power jumps where that changes, and a peak's top can be right at the jump.
+pub data Sweep { powers: List<F64>, visibilities: List<F64>, dips: List<Int>, brinks: List<Int> }
 
 // How well the times show a wave. `visibility` is the product of its two parts' variances, and
 // `clearance` is the lesser of them over the floor, so that part is fitted if it's above 1.
@@ -139,25 +140,31 @@ pub fn Series.fit(self, frequency: F64) -> Fit {
 }
 
 pub fn Series.sweep(self, trials: Grid) -> Sweep {
-  var powers = List.filled(trials.size, 0.0)
+  var powers = List.filled(trials.size, 0.0), visibilities = List.filled(trials.size, 0.0)
   var marks = List.filled(trials.size.ceil_div(sums.block_size), (List<Int>(), List<Int>()))
   parallel.each_index(marks.size, k => {
-    marks[k] =
-      @sweep_block(trials, k * sums.block_size, edit powers.chunk_up_to(k, sums.block_size))
+    marks[k] = @sweep_block(
+      trials,
+      k * sums.block_size,
+      edit powers.chunk_up_to(k, sums.block_size),
+      edit visibilities.chunk_up_to(k, sums.block_size),
+    )
   })
 
-  Sweep { powers, dips: marks.flat_map(each => each.0), brinks: marks.flat_map(each => each.1) }
+  (dips, brinks) = (marks.flat_map(each => each.0), marks.flat_map(each => each.1))
+  Sweep { powers, visibilities, dips, brinks }
 }
 
-// Fills in the powers from the position `start` on, and returns the dips and the brinks among them.
+// Fills in both lists from the position `start` on, and returns the dips and the brinks there.
 fn Series.sweep_block(
   self,
   trials: Grid,
   start: Int,
   edit powers: [F64],
+  edit visibilities: [F64],
 ) -> (List<Int>, List<Int>) {
   block = sums.add_up(@points, Grid { ..trials, first: trials.at(start), size: powers.size })
-  var visibilities = [0.0; sums.block_size], clearances = [0.0; sums.block_size]
+  var clearances = [0.0; sums.block_size]
   for i in 0..powers.size {
     (fit, exposure) = @solve(block, i, trials.at(start + i))
     (powers[i], visibilities[i], clearances[i]) =
@@ -166,7 +173,7 @@ fn Series.sweep_block(
 
   var dips = List<Int>(), brinks = List<Int>()
   for i in 0..powers.size {
-    if is_dip(visibilities[..powers.size], i) { dips.push(start + i) }
+    if is_dip(visibilities, i) { dips.push(start + i) }
     if is_brink(clearances[..powers.size], i) { brinks.push(start + i) }
   }
 

@@ -1,5 +1,6 @@
 // Looks between a grid's points, for the exact top of a peak and for peaks that the grid can miss.
 import parallel
+import ./ceiling { Ceiling }
 import ./grid { Grid }
 import ./periodogram { Series, Sweep }
 
@@ -13,6 +14,9 @@ const contender_share = 0.9
 
 // The power can turn quickly up to this many steps from the bottom of a dip.
 const dip_reach = 3
+
+// A climb stays within this many steps of where it starts.
+const climb_reach = 2
 
 // Where the power levels off toward an end of the range, rounding errors make tops beside that end.
 // One that's within this many steps of it has to be higher by this much to count as its own.
@@ -57,7 +61,11 @@ fn edge_or(top: Top, trials: Grid, powers: [F64]) -> Top {
 
 // Climbs the view's peaks, and zooms in on its dips until they're wide enough for steps to follow.
 fn survey(series: Series, view: View, sweep: Sweep, min_power: F64, rounds: Int) -> List<Top> {
-  dips = sweep.dips[..if rounds > 0 { sweep.dips.size } else { 0 }]
+  // Each closer look goes through all of the measurements again, so it's only taken where the power
+  // may reach `min_power`. If a few measurements have most of the weight, dips are everywhere.
+  limit = Ceiling { sweep, trials: view.trials, span: series.span }
+  dips =
+    parallel.filter(sweep.dips, dip => rounds > 0 and limit.may_reach(min_power, dip, dip_reach))
   var narrow = parallel.map(dips, dip => look_closer(series, view, dip, min_power, rounds)).join([])
   narrow.sort_by(top => top.frequency)
 
@@ -75,6 +83,7 @@ fn survey(series: Series, view: View, sweep: Sweep, min_power: F64, rounds: Int)
     if is_enclosed and not is_taken { peaks.push(i) }
   }
 
+  peaks = parallel.filter(peaks, i => limit.may_reach(min_power, i, climb_reach))
   inside = F64(dip_reach) - 1.0 / F64(zoom_factor)
   var found = parallel.map(peaks, i => climb(series, view, sweep.powers, i))
   found.retain(top => {
@@ -82,7 +91,9 @@ fn survey(series: Series, view: View, sweep: Sweep, min_power: F64, rounds: Int)
     not (is_inside and is_matched(series, top, narrow))
   })
 
-  brinks = sweep.brinks.filter(brink => not has_dip_within(dips, F64(brink), 1.0))
+  brinks = sweep.brinks.filter(
+    i => not has_dip_within(dips, F64(i), 1.0) and limit.may_reach(min_power, i, 1)
+  )
   with_higher(series, found + narrow, parallel.map(brinks, i => follow_brink(series, view, i)))
 }
 
@@ -123,7 +134,7 @@ fn has_dip_within(dips: [Int], position: F64, steps: F64) -> Bool {
 
 fn climb(series: Series, start: View, start_powers: [F64], index: Int) -> Top {
   // A flat peak can have a second top between two points, so the first zoom takes in more of it.
-  var reach = if grid.is_peak(start_powers, index, 2) { 2 } else { 1 }
+  var reach = if grid.is_peak(start_powers, index, climb_reach) { climb_reach } else { 1 }
   var view = start, best = index, highest = start_powers[index]
   var path: List<Top> = [start.top_at(index, highest)]
   for _ in 0..zoom_rounds {
