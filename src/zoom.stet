@@ -18,6 +18,9 @@ const dip_reach = 3
 // A climb stays within this many steps of where it starts.
 const climb_reach = 2
 
+// The fitted side of a brink can be very narrow, so its power isn't judged before this many zooms.
+const min_brink_rounds = 2
+
 // Where the power levels off toward an end of the range, rounding errors make tops beside that end.
 // One that's within this many steps of it has to be higher by this much to count as its own.
 const edge_reach = 2.0
@@ -74,7 +77,9 @@ fn survey(series: Series, view: View, sweep: Sweep, min_power: F64, rounds: Int)
   // found it, since rounding errors can move a flat peak's top to the view's end.
   var peaks = List<Int>()
   for i, power in sweep.powers {
-    if not is_contender(sweep.powers, i, min_power) { continue }
+    if not (is_contender(sweep.powers, i, min_power) and grid.is_peak(sweep.powers, i, 1)) {
+      continue
+    }
 
     // At an end of the view, the slope may just go on rising.
     is_enclosed = 0 < i < view.trials.size - 1 or view.is_at_edge(i)
@@ -94,16 +99,16 @@ fn survey(series: Series, view: View, sweep: Sweep, min_power: F64, rounds: Int)
   brinks = sweep.brinks.filter(
     i => not has_dip_within(dips, F64(i), 1.0) and limit.may_reach(min_power, i, 1)
   )
-  with_higher(series, found + narrow, parallel.map(brinks, i => follow_brink(series, view, i)))
+  on_brinks = parallel.map(brinks, i => follow_brink(series, view, i, min_power))
+  with_higher(series, found + narrow, on_brinks.filter_map(top => top))
 }
 
-// Whether there's a peak at this position whose top could reach `min_power`.
+// Whether a top beside this position could reach `min_power`. A steep peak can rise by as much as
+// it falls in a step.
 fn is_contender(powers: [F64], index: Int, min_power: F64) -> Bool {
-  // A steep peak can rise by as much as it falls in a step.
   own = powers[index]
-  is_high = own >= contender_share * min_power
+  own >= contender_share * min_power
     or grid.around(powers, index, 1).any(other => own + (own - other) >= min_power)
-  is_high and grid.is_peak(powers, index, 1)
 }
 
 fn look_closer(series: Series, view: View, dip: Int, min_power: F64, rounds: Int) -> List<Top> {
@@ -146,30 +151,37 @@ fn climb(series: Series, start: View, start_powers: [F64], index: Int) -> Top {
     reach = 1
   }
 
-  // A climb can end so near a brink that rounding errors take a second fit there over it. An
-  // earlier round's place is then better.
-  last = path[path.size - 1]
-  if series.fit(last.frequency).power >= highest - rounding { return last }
-  safest = path.max_by(top => series.fit(top.frequency).power) else panic("a climb has a start")
-  Top { ..safest, power: highest }
+  settle(series, path[path.size - 1], path)
 }
 
-// Closes in on a jump in the power, and returns the best place beside it.
-fn follow_brink(series: Series, start: View, index: Int) -> Top {
-  var view = start, brink = index
-  var best = view.top_at(brink, series.fit(view.trials.at(brink)).power)
-  for _ in 0..zoom_rounds {
+// Closes in on a jump in the power, and returns the best place beside it. Returns none if there
+// turns out to be no jump, or it's too low.
+fn follow_brink(series: Series, start: View, index: Int, min_power: F64) -> Top? {
+  var view = start, brink = index, path = List<Top>()
+  for round in 1..=zoom_rounds {
     view = view.around(brink, 1)
     Sweep { powers, brinks, .. } = series.sweep(view.trials)
-    brink = brinks.max_by(i => grid.around(powers, i, 1).max() else panic("a brink has a power"))
-      else break
-    for i in max(brink - 1, 0)..min(brink + 2, powers.size) {
-      power = series.fit(view.trials.at(i)).power
-      if power > best.power { best = view.top_at(i, power) }
-    }
+    brink = brinks.max_by(i => powers[highest_beside(powers, i)]) else break
+    best = highest_beside(powers, brink)
+    if round >= min_brink_rounds and not is_contender(powers, best, min_power) { return none }
+    path.push(view.top_at(best, powers[best]))
   }
 
-  best
+  settle(series, try path.max_by(top => top.power), path)
+}
+
+// Returns the position of the highest power within a step of this one.
+fn highest_beside(powers: [F64], index: Int) -> Int {
+  best = grid.around(powers, index, 1).find_max_by(power => power) else panic("it has its own")
+  max(index - 1, 0) + best
+}
+
+// A top can be so near a brink that rounding errors take a second fit there over it. Another place
+// on the path to it is then better.
+fn settle(series: Series, top: Top, path: [Top]) -> Top {
+  if series.fit(top.frequency).power >= top.power - rounding { return top }
+  safest = path.max_by(each => series.fit(each.frequency).power) else panic("a path has a start")
+  Top { ..safest, power: top.power }
 }
 
 fn View.top_at(self, index: Int, power: F64) -> Top {
