@@ -1496,3 +1496,33 @@ test "one season of a slow star gets a warning after any others, and the same re
     expect run_command("find star.csv").stderr.is_empty()
   })
 }
+
+type Spans = Int where 1 <= it <= 40
+
+// The periods run from a quarter of the span to ten times it, so the rule goes both ways.
+test "the warning of a slow star comes just if a plain model fits twice the span nearly as well" (
+  campaign: Campaign,
+  quarter_spans: Spans,
+  top: Top,
+  seed: u16,
+) with scenarios {
+  with_tool(() => {
+    times = campaign.times(seed)
+    star = with_noise(wave(times, period: F64(campaign.days * quarter_spans) / 4.0), seed)
+    write_curve("star.csv", "bjd", star)
+    search = "find star.csv --min-period 0.6 --top {top}"
+    outcome = run_command(search)
+    expect outcome.exit_code == 0
+
+    // The frequency is printed to eight digits, which can move its power a little.
+    best = model_power(star, read_ranking(outcome.stdout)[0].frequency)
+    slow = model_power(star, 0.5 / span_of(star))
+    if not slow.is_near(0.9 * best, 1e-4) {
+      expect outcome.stderr == if slow > 0.9 * best { slow_warning } else { "" }
+    }
+
+    // The same range, when it's asked for, gives the same report and never the warning.
+    expect run_command("{search} --max-period {span_of(star)}")
+      == CommandResult { stdout: outcome.stdout }
+  })
+}
