@@ -24,6 +24,7 @@ None.
 12. My dates go by corrected times, so a file and its corrected copy give the same answer between them.
 13. A row outside my dates still stops the run if it's outside the table, or can't be read.
 14. Each measurement's three numbers come from one row of my file.
+15. The warning that the period may be longer than the span changes no rank, number or flag.
 
 ## Other rules that a user would notice
 - The `bjd` column is the mark of a corrected file. A file with both `jd` and `bjd` counts as

@@ -48,6 +48,13 @@ A candidate's flags come in this order:
 | `--top N` | 5 | how many candidates to list |
 | `--min-rhythm STRENGTH` | 0.3 | how strong a rhythm has to be to flag aliases |
 
+**A star that's slower than the span** can give only its aliases, near 1, 1/2 and 1/3 day. So with no
+`--max-period`, `find` also takes the power at a period of twice the span of the measurements used. If
+that's at least 0.9 times #1's power, before rounding, a last warning says that the period may be longer
+than the span, and to try a larger `--max-period`. The report stays the same. One season can't settle
+this: **the warning can miss a slow star, and can come for one whose period really is near a day.** With
+`--max-period`, it never comes.
+
 To see the corrected times, or keep them, use `correct`. Its output is marked as corrected:
 
     $ tmp/starperiod correct examples/nights.csv \
@@ -188,6 +195,10 @@ if it's beside a listed one that's as high, or the list is full of ones that are
 against a plain model: finding the peaks and their powers. **Nothing proves that the best peak is
 found.** That's tested on random, bunched and regular schedules, in wide and narrow ranges, and so is
 the shortcut that passes over a peak that can't make the list.
+
+**A slow star (15).** Proved: its warning comes at most once, and never with `--max-period`. With or
+without it, the report gets the candidates as they were ranked, and every pair of aliases. Only tested,
+against a plain model: when it comes, and that it comes last.
 
 **Aliases (5, 7).** Proved: the search asks for five candidates or more, however few are listed, and
 compares all that it gets. Two are paired as possible aliases if the difference or the sum of their

@@ -18,6 +18,9 @@ const sure_reach = 8
 const power_places = 6
 const power_unit = 1e-6
 
+// A star may be slower than the span if a wave of twice the span has this share of the best power.
+const slow_share = 0.9
+
 // This rules out NaN, which has no rank.
 pub type Power = F64 where it >= 0.0
 
@@ -38,6 +41,12 @@ pub fn find(series: Series, trials: Grid, count: Count) -> List<Candidate> {
 
   peaks = parallel.map(contenders(series, trials, count), top => describe(series, top))
   best_first(peaks, peak_reach * trials.step, count)
+}
+
+// Whether the best candidate may only be an alias of a period that's longer than the span. Its own
+// `power` is rounded, so it's fitted again.
+pub fn may_be_slower(series: Series, best: Candidate) -> Bool {
+  series.fit(0.5 / series.span).power >= slow_share * series.fit(best.frequency).power
 }
 
 // Passes over a peak that's within `margin` cycles a day of a better one that's listed.

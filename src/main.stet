@@ -176,6 +176,10 @@ fn warn_of_left_out(count: Int, total: Int) {
   )
 }
 
+fn warn_of_slow_star() {
+  warn("the period may be longer than the span of the measurements, so try a larger --max-period")
+}
+
 fn warn(message: Str) {
   Log.line("starperiod: warning: {system.unquoted_line(message)}")
 }
@@ -208,6 +212,9 @@ fn find_periods(corrected: Corrected, search: Search) -> Report {
       and identical(result.candidates[..], ranked.first_items(search.top))
   }
 
+  // The warning of a slow star comes at most once, and never with --max-period.
+  claim warn_of_slow_star.calls.size <= (if search.max_period is none { 1 } else { 0 })
+
   series = Series.new(corrected) catch e { fail Refused { message: explain_unusable(e) } }
   (shortest, longest) = (search.min_period, search.max_period else series.span)
   trials = grid.for_periods(shortest, longest, series.span) catch e {
@@ -222,6 +229,12 @@ fn find_periods(corrected: Corrected, search: Search) -> Report {
   pairs = aliases.find(series, found, search.min_rhythm)
   listed = copy found.first_items(search.top)
   doublings = doubling.try_each(corrected, listed.map(each => 1.0 / each.frequency))
+  if search.max_period is none
+      and found.first() is some(best)
+      and candidates.may_be_slower(series, best) {
+    warn_of_slow_star()
+  }
+
   Report { series, trials, candidates: listed, aliases: pairs, doublings }
 }
 

@@ -1445,8 +1445,12 @@ test "dates give the answer that deleting the other rows does, and only add thei
     warnings = whole.stderr + if deleted > 0 { dates_warning(deleted, times.size) } else { "" }
     for i, command in tried {
       by_hand = run_command("{command} {files}")
-      refusal = by_hand.stderr.lines().filter(line => not line.contains(": warning: "))
-      stderr = warnings + refusal.map(line => "{line}\n").join("")
+
+      // A refusal, or the warning of a slow star, goes by the measurements that are used.
+      last = by_hand.stderr.lines()
+        .map(line => "{line}\n")
+        .filter(line => not line.contains(": warning: ") or line == slow_warning)
+      stderr = warnings + last.join("")
       expect outcomes[i] == CommandResult { ..by_hand, stderr }
       expect run_command("{command} copy.csv{dates}").stdout == by_hand.stdout
     }
