@@ -34,11 +34,11 @@ None.
   spreadsheet's `#N/A`.
 - A quoted cell may run over several lines, but a row is refused if two of its lines each have enough
   commas or numbers to be a row, or if that cell has three numbers between its commas. Stray quotes,
-  such as ditto marks, would otherwise hide the rows between them. A `#` at the start of a line in
-  that cell doesn't get it off, and two numbers are then enough on that line.
-- Such a row is also refused, however short its lines are, if its last line has a number and both
-  quotes stand alone as ditto marks do, so that the cell begins and ends with a comma or a new line,
-  and not with two new lines.
+  such as ditto marks, would otherwise hide the rows between them. A line of that cell that begins with
+  `#` is judged without its `#`, and the row is also refused if the cell has two numbers on that line.
+- A row is refused, however short its lines are, if two quotes that stand alone as ditto marks do join
+  it to a later line that has a number. That is, its cell has a comma at one end, and a comma or a new
+  line at the other.
 - The table covers its first and last times. It needs two rows or more, and is refused if a coordinate
   is beyond 2 au, which means that it's in another unit.
 - A table gets one warning if any of its rows is under 0.95 or over 1.05 au from the barycenter, or

@@ -153,11 +153,12 @@ row that was cut short after one number.
 
 Time scales such as UTC and TDB aren't converted, so use the same one in all the files.
 
-On four cores, 1,000 measurements over ten years take 0.2 seconds, and 100,000 take 23. If they're
-bunched into a few nights, or there are only a few dozen, the grid has to be finer in many places,
-and a search takes longer than their number suggests. Two or three nights that are years apart are
-the worst: 1,000 measurements take 4 to 13 seconds if each night's run lasts hours, and up to a
-minute if it lasts minutes.
+On four cores, 1,000 measurements over ten years take 0.2 seconds, and 100,000 take 20. Precise ones
+among rough ones add little, unless a few have so much of the weight that most powers print as 1.0000.
+If the measurements are bunched into a few nights, the grid has to be finer in many places, and a search
+takes longer than their number suggests. Two or three nights that are years apart are the worst: 1,000
+measurements take about a second if each night's run lasts hours, and up to 5 if it lasts minutes.
+Runs of a few seconds take several times as long again.
 
 ## What's proved, and what's tested
 The numbers are those of the rules in NOTES.md. For all of them, reading the options and printing the
@@ -220,8 +221,8 @@ trying it asks for just 30 times or more, over four periods or more. The rule fo
 asks for just a scatter under 0.8 times the period's own. Only tested: that those two rules are applied
 to the right times and scatters, and the scatters themselves, against a plain least-squares fit.
 
-**Dates (6, 11 to 13).** Proved: a search or a fold is given just the measurements whose corrected times are
-between the dates, including both ends, unchanged and in order. With no dates, that's all of them. The
-warning is given the number that were left out, and the total. Only tested: that `correct` prints just
-those, that a bad row outside the dates is refused, and that each command gives the same answer as with
-the other rows deleted, or on a corrected copy.
+**Dates (6, 11 to 13).** Proved: a search or a fold is given just the measurements whose corrected times
+are between the dates, including both ends, unchanged and in order. With no dates, that's all of them.
+The warning is given the number that were left out, and the total. Only tested: that `correct` prints
+just those, that a bad row outside the dates is refused, and that each command gives the same answer as
+with the other rows deleted, or on a corrected copy.

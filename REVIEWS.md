@@ -132,9 +132,8 @@ Each was tried, and no document rules it out, but it could hurt. The first two m
   with no flag, and `fold` says that twice that "isn't clearly better". It missed 10 of 12 binaries, with
   eclipses of 4% to 12% of the orbit, and second depths of 0.1 to 0.7.
 - (Now warned of.) **A period that's longer than the span can give only its aliases, with no hint to
-  search further.**
-  On 100 nights of a 400-day star, the best five are near 1, 1/2 and 1/3 day, and #1 has a power of 0.94.
-  They're flagged as aliases of each other, and none says "edge of range".
+  search further.** On 100 nights of a 400-day star, the best five are near 1, 1/2 and 1/3 day, and #1
+  has a power of 0.94. They're flagged as aliases of each other, and none says "edge of range".
 - Twice the period can be wrongly called better on many measurements, if a few have most of the weight.
   On a pure sine wave with 15 uncertainties of 0.001, the rest 0.1, and 0.02 of extra noise, it was in 44
   of 200 folds of 100 rows, and 13 of 200 of 1,000. With 100 equal weights, it was in none of 500.
