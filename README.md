@@ -29,7 +29,8 @@ noise has a best candidate, so be wary of a low one. **Amplitude** is half of th
 **rhythm's strength** is 1 if every measurement was taken at the same point of its cycle. A rhythm
 needn't stand out from chance, so one far more precise measurement can get every pair flagged, even
 on random times. The listed candidates are compared with each other, and with the rest of the best
-five if `--top` is below 5.
+five if `--top` is below 5. Mirror images count too, so a pair is flagged if its frequencies add up to
+a strong rhythm, as 0.3 and 0.7 cycles a day do on a nightly schedule.
 
 A candidate's flags come in this order:
 
@@ -164,7 +165,7 @@ Runs of a few seconds take several times as long again.
 The numbers are those of the rules in NOTES.md. For all of them, reading the options and printing the
 reports, rows, flags and warnings are only tested. REVIEWS.md has the known bugs.
 
-**Reading (6, 14).** Proved: once a file is split into rows and cells, each row becomes one measurement,
+**Reading (6, 7).** Proved: once a file is split into rows and cells, each row becomes one measurement,
 in order, with the three numbers in its own columns, or else the file is refused. A file counts as
 corrected just if it has a `bjd` column. Checked on every call: a file has at least as many rows as
 lines that look like rows, which are those that have enough commas or three numbers, and don't begin
@@ -197,11 +198,11 @@ against a plain model: finding the peaks and their powers. **Nothing proves that
 found.** That's tested on random, bunched and regular schedules, in wide and narrow ranges, and so is
 the shortcut that passes over a peak that can't make the list.
 
-**A slow star (15).** Proved: its warning comes at most once, and never with `--max-period`. With or
+**A slow star (10).** Proved: its warning comes at most once, and never with `--max-period`. With or
 without it, the report gets the candidates as they were ranked, and every pair of aliases. Only tested,
 against a plain model: when it comes, and that it comes last.
 
-**Aliases (5, 7).** Proved: the search asks for five candidates or more, however few are listed, and
+**Aliases (5).** Proved: the search asks for five candidates or more, however few are listed, and
 compares all that it gets. Two are paired as possible aliases if the difference or the sum of their
 frequencies is a strong rhythm of the times, which repeats within the span. Any other two are paired
 just if a search near their difference or sum finds a strong rhythm. A pair's rhythm has the strength
@@ -221,7 +222,7 @@ trying it asks for just 30 times or more, over four periods or more. The rule fo
 asks for just a scatter under 0.8 times the period's own. Only tested: that those two rules are applied
 to the right times and scatters, and the scatters themselves, against a plain least-squares fit.
 
-**Dates (6, 11 to 13).** Proved: a search or a fold is given just the measurements whose corrected times
+**Dates (2, 6, 9).** Proved: a search or a fold is given just the measurements whose corrected times
 are between the dates, including both ends, unchanged and in order. With no dates, that's all of them.
 The warning is given the number that were left out, and the total. Only tested: that `correct` prints
 just those, that a bad row outside the dates is refused, and that each command gives the same answer as
