@@ -1,6 +1,9 @@
 // These tests run the real main on a simulated machine.
 import math { tau }
 import server/scenarios { CommandResult, run_command, write_file }
+import ./end_to_end/helpers {
+  Frames, rows_of, write_star, write_straight_orbit, write_untidy_files,
+}
 import ./light_curve { Measurement }
 import ./samples {
   Campaign, binary, first_day, model_power, model_scatter, model_strength_near, nightly_times,
@@ -242,14 +245,9 @@ test "the star's direction has to be complete and in range" with scenarios {
   })
 }
 
-fn write_curve(path: Str, time_column: Str, measurements: [Measurement]) {
-  rows = measurements.map(each => "{each.time},{each.brightness},{each.uncertainty}\n")
-  write_file(path, "{time_column},brightness,uncertainty\n" + rows.join(""))
-}
-
 test "the report ranks the candidates, and marks one at the edge of the range" with scenarios {
   with_tool(() => {
-    write_curve("star.csv", "bjd", wave(random_times(200, 30.0, 1), period: 2.5))
+    write_star(rows_of(wave(random_times(200, 30.0, 1), period: 2.5)))
     expect run_command("find star.csv --min-period 1 --top 2") == CommandResult {
       stdout: """
         Measurements: 200 over 29.6609 days
@@ -293,7 +291,7 @@ fn fading_star() -> List<Measurement> {
 test "a star that only fades gets no period, however long --max-period is" with scenarios {
   longest = each(1, 10, 100, 1_000_000_000)
   with_tool(() => {
-    write_curve("star.csv", "bjd", fading_star())
+    write_star(rows_of(fading_star()))
     expect run_command("find star.csv --max-period {longest}").stdout
       .lines()[4]
       .ends_with("  edge of range; amplitude beyond the data")
@@ -302,7 +300,7 @@ test "a star that only fades gets no period, however long --max-period is" with 
 
 test "a range that's cut short at a hundred times the span gets a warning" with scenarios {
   with_tool(() => {
-    write_curve("star.csv", "bjd", fading_star())
+    write_star(rows_of(fading_star()))
     expect run_command("find star.csv --max-period 19").stderr.is_empty()
     outcome = run_command("find star.csv --max-period 21")
     expect outcome.exit_code == 0 and outcome.stdout.contains("periods from 0.05 to 20 days")
@@ -314,7 +312,7 @@ test "a range that's cut short at a hundred times the span gets a warning" with 
 
 test "the report flags both candidates of each pair of aliases" with scenarios {
   with_tool(() => {
-    write_curve("star.csv", "bjd", wave(nightly_times(100, seed: 1), period: 4.0))
+    write_star(rows_of(wave(nightly_times(100, seed: 1), period: 4.0)))
     expect run_command("find star.csv --min-period 0.7 --top 4") == CommandResult {
       stdout: """
         Measurements: 100 over 98.9649 days
@@ -341,35 +339,17 @@ test "the report flags both candidates of each pair of aliases" with scenarios {
   })
 }
 
-// Writes star.csv, with corrected times.
-fn write_star(rows: [(F64, F64)], uncertainty: F64) {
-  measurements = rows.map(((time, brightness)) => Measurement { time, brightness, uncertainty })
-  write_curve("star.csv", "bjd", measurements)
-}
+const barely_strong_rows = """
+  2460001.57,10.0,0.05 2460002.25,9.64,0.05 2460003.29,9.92,0.05 2460010.29,9.68,0.05
+  2460011.8,10.1,0.05 2460013.65,9.96,0.05 2460014.68,9.6,0.05 2460015.63,10.05,0.05
+  2460016.44,10.43,0.05 2460018.34,9.66,0.05 2460021.41,10.11,0.05 2460022.53,9.56,0.05
+  2460023.49,9.94,0.05 2460029.62,9.86,0.05
+  """
 
 test "a rhythm of 0.31 is strong by default, and an alias is flagged at the edge too"
     with scenarios {
   with_tool(() => {
-    write_star(
-      [
-        (2460001.57, 10.0),
-        (2460002.25, 9.64),
-        (2460003.29, 9.92),
-        (2460010.29, 9.68),
-        (2460011.8, 10.1),
-        (2460013.65, 9.96),
-        (2460014.68, 9.6),
-        (2460015.63, 10.05),
-        (2460016.44, 10.43),
-        (2460018.34, 9.66),
-        (2460021.41, 10.11),
-        (2460022.53, 9.56),
-        (2460023.49, 9.94),
-        (2460029.62, 9.86),
-      ],
-      uncertainty: 0.05,
-    )
-
+    write_star(barely_strong_rows)
     expect run_command("find star.csv --min-period 3.1 --max-period 4.5") == CommandResult {
       stdout: """
         Measurements: 14 over 28.05 days
@@ -389,28 +369,16 @@ test "a rhythm of 0.31 is strong by default, and an alias is flagged at the edge
   })
 }
 
+const nearly_strong_rows = """
+  2460001.38,9.71,0.05 2460002.44,9.93,0.05 2460003.68,10.29,0.05 2460006.31,9.61,0.05
+  2460008.27,10.27,0.05 2460010.26,9.98,0.05 2460012.62,9.87,0.05 2460013.75,10.39,0.05
+  2460014.22,10.28,0.05 2460015.36,9.98,0.05 2460017.42,9.78,0.05 2460018.61,10.39,0.05
+  2460022.28,9.81,0.05 2460025.17,10.06,0.05
+  """
+
 test "a rhythm of 0.2965 isn't strong by default" with scenarios {
   with_tool(() => {
-    write_star(
-      [
-        (2460001.38, 9.71),
-        (2460002.44, 9.93),
-        (2460003.68, 10.29),
-        (2460006.31, 9.61),
-        (2460008.27, 10.27),
-        (2460010.26, 9.98),
-        (2460012.62, 9.87),
-        (2460013.75, 10.39),
-        (2460014.22, 10.28),
-        (2460015.36, 9.98),
-        (2460017.42, 9.78),
-        (2460018.61, 10.39),
-        (2460022.28, 9.81),
-        (2460025.17, 10.06),
-      ],
-      uncertainty: 0.05,
-    )
-
+    write_star(nearly_strong_rows)
     search = "find star.csv --min-period 3.7 --max-period 5.3"
     expect run_command(search) == CommandResult {
       stdout: """
@@ -435,7 +403,7 @@ test "a rhythm of 0.2965 isn't strong by default" with scenarios {
 // A wave of 0.3 cycles a day, seen at the same time each day. Those of 0.7 and 1.3 fit as well.
 fn write_daily_star() {
   cycle = [10.0, 10.476, 9.706, 9.706, 10.476, 10.0, 9.524, 10.294, 10.294, 9.524]
-  write_star(List.filled_by(12, day => (2460000.5 + F64(day), cycle[day % 10])), uncertainty: 0.05)
+  write_star(List.filled_by(12, day => "{2460000.5 + F64(day)},{cycle[day % 10]},0.05").join(" "))
 }
 
 test "a list of one is flagged if its alias isn't listed" with scenarios {
@@ -488,7 +456,7 @@ test "the best peak of an exactly nightly schedule is found, with or without a r
     with scenarios {
   options = each("", "--min-period 1", "--min-period 2", "--min-period 1 --max-period 2")
   with_tool(() => {
-    write_rows(nine_nights_rows)
+    write_star(nine_nights_rows)
     best = read_ranking(run_command("find star.csv {options}").stdout)[0]
     expect best.period.is_near(2.0, 0.01) and best.power == 0.9952
   })
@@ -496,7 +464,7 @@ test "the best peak of an exactly nightly schedule is found, with or without a r
 
 test "a range that ends on that peak's side has its best at the edge" with scenarios {
   with_tool(() => {
-    write_rows(nine_nights_rows)
+    write_star(nine_nights_rows)
     expect run_command("find star.csv --min-period 2.01 --top 1") == CommandResult {
       stdout: """
         Measurements: 9 over 8 days
@@ -516,7 +484,7 @@ test "a range that ends on that peak's side has its best at the edge" with scena
 
 test "the best peak is found in a range that has just two frequencies" with scenarios {
   with_tool(() => {
-    write_rows(
+    write_star(
       "2460000.501,9.82,0.01 2460001.501,9.83,0.01 2460002.5,9.84,0.01 2460003.502,9.82,0.01 "
         + "2460004.501,9.84,0.01 2460005.503,9.81,0.01 2460006.501,9.82,0.01"
     )
@@ -526,14 +494,14 @@ test "the best peak is found in a range that has just two frequencies" with scen
   })
 }
 
+const two_nights_rows = """
+  2460000.351,10.07,0.03 2460000.399,10.1,0.03 2460000.453,10.13,0.03 2460000.469,10.22,0.03
+  2460002.319,10.14,0.03 2460002.39,10.09,0.03 2460002.43,10.15,0.03 2460002.458,10.18,0.03
+  """
+
 test "a fit that swings more than the star was seen to is flagged" with scenarios {
   with_tool(() => {
-    write_star(
-      [(2460000.351, 10.07), (2460000.399, 10.1), (2460000.453, 10.13), (2460000.469, 10.22)]
-        + [(2460002.319, 10.14), (2460002.39, 10.09), (2460002.43, 10.15), (2460002.458, 10.18)],
-      uncertainty: 0.03,
-    )
-
+    write_star(two_nights_rows)
     expect run_command("find star.csv --min-period 0.8 --max-period 1.2") == CommandResult {
       stdout: """
         Measurements: 8 over 2.107 days
@@ -562,7 +530,7 @@ test "each file with repeats gets one warning that counts them, and every one is
   is_search: Bool,
 ) with scenarios {
   with_tool(() => {
-    write_curve("base.csv", "bjd", wave([101.0, 102.0, 103.0, 105.0], period: 2.5))
+    write_star(rows_of(wave([101.0, 102.0, 103.0, 105.0], period: 2.5)), "base.csv")
     var names = "base.csv", warnings = "", earlier = List<(Bool, Bool, Bool)>()
     for i, logbook in logbooks {
       var text = "{logbook.frame.column},brightness,uncertainty\n", repeats = 0
@@ -627,8 +595,8 @@ test "a table of Earth's real orbit gets one warning if it has a mistake, and el
     })
 
     write_file("earth.csv", "jd,x,y,z\n" + rows.join(""))
-    write_curve("a.csv", "jd", wave(random_times(5, 30.0, 1), period: 2.5))
-    write_curve("b.csv", "jd", wave(random_times(5, 30.0, 2), period: 2.5))
+    write_star(rows_of(wave(random_times(5, 30.0, 1), period: 2.5)), "a.csv", :earth)
+    write_star(rows_of(wave(random_times(5, 30.0, 2), period: 2.5)), "b.csv", :earth)
     command = if is_search { "find --min-period 9" } else { "correct" }
     outcome = run_command("{command} a.csv b.csv {rr_lyrae}")
     has_mistake = mistake is not :no_mistake and (is_in_first_part or is_in_last_part)
@@ -688,7 +656,7 @@ test "the printed report flags just the pairs that a plain model finds a strong 
 ) with scenarios {
   with_tool(() => {
     star = with_noise(wave(campaign.times(seed), period: 2.7), seed)
-    write_curve("star.csv", "bjd", star)
+    write_star(rows_of(star))
     threshold = F64(tenths) / 10.0
     options = "--min-period 0.6 --max-period 9 --top {top} --min-rhythm {threshold}"
     report = run_command("find star.csv {options}").stdout
@@ -739,7 +707,7 @@ test "a short list flags each candidate that the list of five does" (
   tenths: Tenths,
 ) with scenarios {
   with_tool(() => {
-    write_curve("star.csv", "bjd", with_noise(wave(campaign.times(seed), period: 2.7), seed))
+    write_star(rows_of(with_noise(wave(campaign.times(seed), period: 2.7), seed)))
     search = "find star.csv --min-period 0.6 --max-period 9 --min-rhythm {F64(tenths) / 10.0}"
     expected = read_ranking(run_command("{search} --top 5").stdout).first_items(top).map(each => {
       var other_flags = copy each.other_flags
@@ -773,7 +741,7 @@ test "a candidate is flagged just if it's at an edge, or its amplitude is beyond
   with_tool(() => {
     star = with_noise(wave(campaign.times(seed), period: 1.0), seed)
       .map(each => Measurement { ..each, brightness: each.brightness + F64(level) })
-    write_curve("star.csv", "bjd", star)
+    write_star(rows_of(star))
     levels = star.map(each => each.brightness).sorted_by(brightness => brightness)
     seen = levels[levels.size - 1] - levels[0]
     report = run_command("find star.csv --min-period 0.97 --max-period 1.02 --top {top}").stdout
@@ -799,9 +767,9 @@ test "a fast star fits exactly only if each of its files is corrected once" with
       Measurement { ..each, time: each.time - offset * 499.004784 / 86_400.0 }
     })
 
-    write_curve("seen.csv", "jd", seen)
-    write_curve("mismarked.csv", "bjd", seen)
-    write_curve("archive.csv", "bjd", wave(random_times(30, 400.0, 2), period: 0.03))
+    write_star(rows_of(seen), "seen.csv", :earth)
+    write_star(rows_of(seen), "mismarked.csv")
+    write_star(rows_of(wave(random_times(30, 400.0, 2), period: 0.03)), "archive.csv")
 
     options = "--earth orbit.csv --ra 0 --dec 0 --min-period 0.0299 --max-period 0.0301 --top 1"
     best = run_command("find seen.csv archive.csv {options}").stdout.lines()[4].words().list()
@@ -815,7 +783,6 @@ test "a fast star fits exactly only if each of its files is corrected once" with
 }
 
 type Hundredths = Int where 30 <= it <= 60
-type Frames = List<light_curve.Frame> where 1 <= it.size <= 4
 
 // Each file is a season of one star. Earth runs along a straight line, so the time at which it saw
 // the light can be worked out exactly. It's up to 8 minutes from the barycenter's.
@@ -825,7 +792,7 @@ test "a star's period comes out exactly, however its files are split and marked"
   seed: u16,
 ) with scenarios {
   with_tool(() => {
-    write_file("line.csv", "jd,x,y,z\n{first_day},0,-1,0\n{first_day + 10.0},0,1,0\n")
+    orbit = write_straight_orbit(days: 10.0)
     period = F64(hundredths) / 100.0
     var names = ""
     for i, frame in frames {
@@ -833,11 +800,11 @@ test "a star's period comes out exactly, however its files are split and marked"
       arrived = seen.map(time => time + ((time - first_day) / 5.0 - 1.0) * 499.004784 / 86_400.0)
       star = wave(arrived, period, uncertainty: 0.1 * F64(i + 1))
       as_seen = List.filled_by(8, row => Measurement { ..star[row], time: seen[row] })
-      write_curve("{i}.csv", frame.column, if frame is :earth { as_seen } else { star })
+      write_star(rows_of(if frame is :earth { as_seen } else { star }), "{i}.csv", frame)
       names.add("{i}.csv ")
     }
 
-    options = "--earth line.csv --ra 90 --dec 0 --min-period 0.25 --max-period 0.7 --top 1"
+    options = "{orbit} --min-period 0.25 --max-period 0.7 --top 1"
     lines = run_command("find {names}{options}").stdout.lines()
     expect lines[0].starts_with("Measurements: {8 * frames.size} over ")
     expect lines[4].words().get(1)?.to_float() is some(found) and found.is_near(period, 2e-8)
@@ -847,7 +814,7 @@ test "a star's period comes out exactly, however its files are split and marked"
 
 test "a search that can't be made is refused" with scenarios {
   with_tool(() => {
-    write_curve("star.csv", "bjd", wave([1.0, 2.0, 3.0, 5.0], period: 2.5))
+    write_star(rows_of(wave([1.0, 2.0, 3.0, 5.0], period: 2.5)))
     write_file("flat.csv", "bjd,brightness,uncertainty\n1,7,1\n2,7,1\n3,7,1\n4,7,1\n")
     expect run_command("find done.csv")
       == failure(1, "a period needs measurements at 4 or more different times")
@@ -886,14 +853,9 @@ const binary_rows = """
   2460026.949,9.704,0.01 2460027.192,10.201,0.02 2460027.628,9.675,0.02 2460027.715,9.779,0.01
   """
 
-// Writes star.csv, with corrected times. The rows have spaces between them.
-fn write_rows(rows: Str) {
-  write_file("star.csv", "bjd,brightness,uncertainty\n" + rows.words().list().join("\n"))
-}
-
 test "a candidate that's half of a binary's period is flagged, and keeps its rank" with scenarios {
   with_tool(() => {
-    write_rows(binary_rows)
+    write_star(binary_rows)
     expect run_command("find star.csv --min-period 0.4 --max-period 3 --top 2") == CommandResult {
       stdout: """
         Measurements: 60 over 27.522 days
@@ -922,7 +884,7 @@ test "each listed candidate is flagged just if a plain model fits twice its peri
       brightness: each.brightness + F64(tenths) / 20.0 * (tau * 5.0 * each.time / 1.3).sin(),
     })
 
-    write_curve("star.csv", "bjd", star)
+    write_star(rows_of(star))
     for each in read_ranking(run_command("find star.csv --min-period 0.2 --top {top}").stdout) {
       is_flagged = each.other_flags.any(flag => flag.starts_with("twice this period ("))
       if each.period > span_of(star) / 4.0 {
@@ -945,7 +907,7 @@ fn span_of(star: [Measurement]) -> F64 {
 // The reciprocal of this search's lowest frequency is too large for a float.
 test "a candidate of the longest period that can be asked for isn't doubled" with scenarios {
   with_tool(() => {
-    write_star(List.filled_by(30, i => (F64(i) * 1e306, F64(i))), uncertainty: 0.1)
+    write_star(List.filled_by(30, i => "{F64(i) * 1e306},{i},0.1").join(" "))
     outcome = run_command("find star.csv --min-period 1e307 --max-period {F64.max_value()}")
     expect outcome.exit_code == 0 and not outcome.stdout.contains("twice")
   })
@@ -959,7 +921,7 @@ const week_rows = """
 test "a fold's report has a row for each bin, and a phase on a border is in the later one"
     with scenarios {
   with_tool(() => {
-    write_rows(week_rows)
+    write_star(week_rows)
     expect run_command("fold star.csv --period 2 --bins 4") == CommandResult {
       stdout: """
         Measurements: 7 over 7.5 days
@@ -988,11 +950,7 @@ test "a fold corrects each file by its own mark, and never the epoch" with scena
   with_tool(() => {
     write_file("earth.csv", july_table)
     write_file("nights.csv", july_nights)
-    write_curve("archive.csv", "bjd", [
-      Measurement { time: 2460010.3, brightness: 7.7, uncertainty: 0.04 },
-      Measurement { time: 2460010.2495, brightness: 7.3, uncertainty: 0.02 },
-    ])
-
+    write_star("2460010.3,7.7,0.04 2460010.2495,7.3,0.02", "archive.csv")
     options = "--period 0.5 --epoch 2460000 --bins 2 {rr_lyrae}"
     expect run_command("fold nights.csv archive.csv {options}") == CommandResult {
       stdout: """
@@ -1013,7 +971,7 @@ test "a fold corrects each file by its own mark, and never the epoch" with scena
 
 test "a fold on half of a binary's period suggests the whole" with scenarios {
   with_tool(() => {
-    write_rows(binary_rows)
+    write_star(binary_rows)
     expect run_command("fold star.csv --period 0.65 --bins 5") == CommandResult {
       stdout: """
         Measurements: 60 over 27.522 days
@@ -1036,7 +994,7 @@ test "a fold on half of a binary's period suggests the whole" with scenarios {
 
 test "a fold on a binary's whole period doesn't suggest twice that" with scenarios {
   with_tool(() => {
-    write_rows(binary_rows)
+    write_star(binary_rows)
     expect run_command("fold star.csv --period 1.3 --epoch 2460000") == CommandResult {
       stdout: """
         Measurements: 60 over 27.522 days
@@ -1082,14 +1040,14 @@ test "a fold that can't be made is refused" with scenarios {
         + "which runs from 2460140 to 2460142",
     )
 
-    write_rows("2460010.3,7.7,0.04 2460010.2495,7.3,0.02")
+    write_star("2460010.3,7.7,0.04 2460010.2495,7.3,0.02")
     expect run_command("fold star.csv --period 0.001 --epoch 0") == failure(
       1,
       "bjd 2460010.3 is over 1,000,000,000 cycles of 0.001 days from the epoch, "
         + "so look for a mistyped time, --epoch or --period",
     )
 
-    write_rows("")
+    write_star("")
     expect run_command("fold star.csv --period 1")
       == failure(1, "there are no measurements to fold")
   })
@@ -1116,7 +1074,7 @@ test "a fold needs a period above zero, and bins and an epoch that make sense" w
 
 test "a star that never changes folds flat, with numbers written as in a search" with scenarios {
   with_tool(() => {
-    write_star(List.filled_by(2400, i => (first_day + F64(i), -0.0)), uncertainty: 0.1)
+    write_star(List.filled_by(2400, i => "{first_day + F64(i)},-0.0,0.1").join(" "))
     expect run_command("fold star.csv --period 2.000000123 --bins 2 --epoch 2459999.5")
       == CommandResult {
         stdout: """
@@ -1137,7 +1095,7 @@ test "a star that never changes folds flat, with numbers written as in a search"
 
 test "--csv prints each measurement with its cycle and phase" with scenarios {
   with_tool(() => {
-    write_rows(
+    write_star(
       "2460003.25,10.5,0.02 2460000.5,10.1,0.01 2460004.0,9.9,0.03 "
         + "2460005.9999999,10.0,0.02 2460002.0,10.2,0.05"
     )
@@ -1155,7 +1113,7 @@ test "--csv prints each measurement with its cycle and phase" with scenarios {
 
     far = run_command("fold star.csv --period 0.001 --epoch 0 --csv")
     expect far.exit_code == 1 and far.stdout.is_empty() and far.stderr.contains("cycles")
-    write_rows("")
+    write_star("")
     expect run_command("fold star.csv --period 2 --epoch 0 --csv")
       == failure(1, "there are no measurements to fold")
   })
@@ -1170,15 +1128,12 @@ test "a fold warns as correct does, and is the same on the output of correct or 
   seed: u16,
 ) with scenarios {
   with_tool(() => {
-    write_file("line.csv", "jd,x,y,z\n{first_day},0,-1,0\n{first_day + 20.0},0,1,0\n")
-    var files = "--earth line.csv --ra 90 --dec 0"
-    for i, frame in frames {
-      star = with_noise(binary(random_times(16, 20.0, Int(seed) + i), period: 0.9), seed)
-      rows = (star + [star[0]]).map(each => "{each.time},{each.brightness},{each.uncertainty}\n")
-      write_file("{i}.csv", "{frame.column},brightness,uncertainty\n#1,2,3\n" + rows.join(""))
-      files.add(" {i}.csv")
-    }
+    stars = List.filled_by(frames.size, i => {
+      with_noise(binary(random_times(16, 20.0, Int(seed) + i), period: 0.9), seed)
+    })
 
+    orbit = write_straight_orbit(days: 20.0)
+    files = "{orbit} {write_untidy_files(stars, frames)}"
     var options = "--period {F64(hundredths) / 100.0} --bins {bins}"
     if epoch is some(days) { options.add(" --epoch {first_day + F64(days) / 10.0}") }
     corrected = run_command("correct {files}")
@@ -1203,7 +1158,7 @@ test "a fold warns as correct does, and is the same on the output of correct or 
 
     for output in [corrected.stdout, listing.stdout] {
       write_file("again.csv", output)
-      again = "fold again.csv {options} --earth line.csv --ra 90 --dec 0"
+      again = "fold again.csv {options} {orbit}"
       expect run_command(again).stdout == report.stdout
       expect run_command("{again} --csv").stdout == listing.stdout
     }
@@ -1212,7 +1167,7 @@ test "a fold warns as correct does, and is the same on the output of correct or 
 
 test "a time of -0 folds as the output of correct does" with scenarios {
   with_tool(() => {
-    write_rows("-0.0,-0.0,0.1 0.5,1,0.1")
+    write_star("-0.0,-0.0,0.1 0.5,1,0.1")
     write_file("again.csv", run_command("correct star.csv").stdout)
     report = run_command("fold star.csv --period 1")
     expect report.stdout.contains(" 0.000000 (bjd)")
@@ -1226,7 +1181,7 @@ fn dates_warning(count: Int, total: Int) -> Text {
 
 test "the dates include both ends, and the rows keep their order" with scenarios {
   with_tool(() => {
-    write_rows(week_rows)
+    write_star(week_rows)
     expect run_command("correct star.csv --from 2460000.5 --to 2460004.25") == CommandResult {
       stdout: """
         bjd,brightness,uncertainty
@@ -1251,7 +1206,7 @@ test "the dates include both ends, and the rows keep their order" with scenarios
 
 test "a fold's count, span and epoch go by the measurements between the dates" with scenarios {
   with_tool(() => {
-    write_rows(week_rows)
+    write_star(week_rows)
     expect run_command("fold star.csv --period 2 --bins 4 --from 2460002") == CommandResult {
       stdout: """
         Measurements: 5 over 4.875 days
@@ -1276,7 +1231,7 @@ test "the dates apply to all the files, and the epoch may lie outside them" with
   with_tool(() => {
     write_file("earth.csv", july_table)
     write_file("nights.csv", july_nights)
-    write_rows("2460010.3,7.7,0.04 2460010.2495,7.3,0.02")
+    write_star("2460010.3,7.7,0.04 2460010.2495,7.3,0.02")
     options = "--period 0.5 --epoch 2460200 --csv {rr_lyrae} --to 2460140.7"
     expect run_command("fold nights.csv star.csv {options}") == CommandResult {
       stdout: """
@@ -1306,7 +1261,7 @@ const two_seasons_rows = """
 
 test "a search of one season goes by that season's span" with scenarios {
   with_tool(() => {
-    write_rows(two_seasons_rows)
+    write_star(two_seasons_rows)
     expect run_command("find star.csv --min-period 0.5 --top 2 --from 2460300") == CommandResult {
       stdout: """
         Measurements: 16 over 27.153 days
@@ -1328,7 +1283,7 @@ test "a search of one season goes by that season's span" with scenarios {
 
 test "dates that leave too few measurements still get their warning" with scenarios {
   with_tool(() => {
-    write_rows(week_rows)
+    write_star(week_rows)
     expect run_command("correct star.csv --to 60004")
       == CommandResult { stdout: "bjd,brightness,uncertainty\n", stderr: dates_warning(7, 7) }
     expect run_command("fold star.csv --period 2 --to 60004") == CommandResult {
@@ -1384,7 +1339,7 @@ test "a row that can't be read or corrected is refused, even outside the dates" 
       "late.csv: jd 900 is outside the table of Earth's positions, which runs from 100 to 190",
     )
 
-    write_rows("100,7,0.1 900,7,x")
+    write_star("100,7,0.1 900,7,x")
     expect run_command("{command} star.csv --to 150")
       == failure(1, "star.csv: line 3: uncertainty must be a number, but it's \"x\"")
   })
@@ -1410,16 +1365,11 @@ test "dates give the answer that deleting the other rows does, and only add thei
   seed: u16,
 ) with scenarios {
   with_tool(() => {
-    write_file("line.csv", "jd,x,y,z\n{first_day},0,-1,0\n{first_day + 20.0},0,1,0\n")
-    var files = "--earth line.csv --ra 90 --dec 0", stars = List<List<Measurement>>()
-    for i, frame in frames {
-      star = binary(random_times(24, 20.0, Int(seed) + i), period: 2.6)
-      stars.push(star + [star[0]])
-      rows = stars[i].map(each => "{each.time},{each.brightness},{each.uncertainty}\n")
-      write_file("{i}.csv", "{frame.column},brightness,uncertainty\n#1,2,3\n" + rows.join(""))
-      files.add(" {i}.csv")
-    }
+    stars = List.filled_by(frames.size, i => {
+      binary(random_times(24, 20.0, Int(seed) + i), period: 2.6)
+    })
 
+    files = "{write_straight_orbit(days: 20.0)} {write_untidy_files(stars, frames)}"
     whole = run_command("correct {files}")
     write_file("copy.csv", whole.stdout)
     times = whole.stdout.lines()[1..].map(line => number_in(line.cut(',').0, 0))
@@ -1432,14 +1382,14 @@ test "dates give the answer that deleting the other rows does, and only add thei
     var row = 0, deleted = 0
     for i, star in stars {
       var kept = List<Measurement>()
-      for each in star {
+      for each in star + [star[0]] {
         is_early = from is some(first) and times[row] < first
         is_late = to is some(last) and times[row] > last
         if is_early or is_late { deleted += 1 } else { kept.push(each) }
         row += 1
       }
 
-      write_curve("{i}.csv", frames[i].column, kept)
+      write_star(rows_of(kept), "{i}.csv", frames[i])
     }
 
     warnings = whole.stderr + if deleted > 0 { dates_warning(deleted, times.size) } else { "" }
@@ -1491,10 +1441,10 @@ test "one season of a slow star gets a warning after any others, and the same re
 
       """
 
-    write_rows(slow_season_rows)
+    write_star(slow_season_rows)
     expect run_command("find star.csv --top 1") == CommandResult { stdout, stderr: slow_warning }
 
-    write_rows("{slow_season_rows} {slow_later_rows}")
+    write_star("{slow_season_rows} {slow_later_rows}")
     expect run_command("find star.csv --to 2460100 --top 1")
       == CommandResult { stdout, stderr: dates_warning(15, 39) + slow_warning }
     expect run_command("find star.csv").stderr.is_empty()
@@ -1513,7 +1463,7 @@ test "the warning of a slow star comes just if a plain model fits twice the span
   with_tool(() => {
     times = campaign.times(seed)
     star = with_noise(wave(times, period: F64(campaign.days * quarter_spans) / 4.0), seed)
-    write_curve("star.csv", "bjd", star)
+    write_star(rows_of(star))
     search = "find star.csv --min-period 0.6 --top {top}"
     outcome = run_command(search)
     expect outcome.exit_code == 0
