@@ -2,12 +2,13 @@
 import math { tau }
 import server/scenarios { CommandResult, run_command, write_file }
 import ./end_to_end/helpers {
-  Frames, rows_of, write_star, write_straight_orbit, write_untidy_files,
+  Frames, Hundredths, ListSize, Listed, Tenths, failure, is_usage_error, number_in, read_ranking,
+  rows_of, write_star, write_straight_orbit, write_untidy_files,
 }
 import ./light_curve { Measurement }
 import ./samples {
   Campaign, binary, first_day, model_power, model_scatter, model_strength_near, nightly_times,
-  random_times, wave, with_noise,
+  random_times, span_of, wave, with_noise,
 }
 
 // On day 100, Earth is 1 au from the barycenter toward the star that `geometry` names.
@@ -24,10 +25,6 @@ fn with_tool(scene: fn()) {
     ],
     scene,
   )
-}
-
-fn failure(exit_code: u8, message: Str) -> CommandResult {
-  CommandResult { exit_code, stderr: "starperiod: {message}\n" }
 }
 
 test "each file is corrected or left alone, by its own mark" with scenarios {
@@ -232,11 +229,6 @@ test "whatever its label, each row is printed or counted in a warning, or the fi
   })
 }
 
-fn is_usage_error(arguments: Str, message: Str) -> Bool {
-  outcome = run_command(arguments)
-  outcome.exit_code == 2 and outcome.stdout.is_empty() and outcome.stderr.contains(message)
-}
-
 test "the star's direction has to be complete and in range" with scenarios {
   with_tool(() => {
     expect is_usage_error("correct raw.csv --earth earth.csv --ra 10", "given together")
@@ -292,9 +284,9 @@ test "a star that only fades gets no period, however long --max-period is" with 
   longest = each(1, 10, 100, 1_000_000_000)
   with_tool(() => {
     write_star(rows_of(fading_star()))
-    expect run_command("find star.csv --max-period {longest}").stdout
-      .lines()[4]
-      .ends_with("  edge of range; amplitude beyond the data")
+    best = read_ranking(run_command("find star.csv --max-period {longest}").stdout)[0]
+    expect best.partners.is_empty()
+    expect best.other_flags == ["edge of range", "amplitude beyond the data"]
   })
 }
 
@@ -605,53 +597,10 @@ test "a table of Earth's real orbit gets one warning if it has a mistake, and el
   })
 }
 
-// A row of the printed ranking. `partners` has the ranks that it's flagged with, which count
-// from 1, and `other_flags` has the rest of its flags.
-data Listed {
-  period: F64,
-  frequency: F64,
-  power: F64,
-  amplitude: F64,
-  partners: List<Int>,
-  other_flags: List<Text>,
-}
-
-fn number_in(line: Str, position: Int) -> F64 {
-  line.words().get(position)?.to_float() else panic("the report has a number there")
-}
-
-fn read_ranking(report: Str) -> List<Listed> {
-  var listed = List<Listed>()
-  for line in report.lines()[4..] {
-    if line.is_empty() { break }
-    expect line.words().first() == "#{listed.size + 1}"
-    flags = line.words().list()[5..].join(" ")
-    flagged = (flags.strip_prefix("possible alias of #") else "").cut(';').0
-    listed.push(Listed {
-      period: number_in(line, 1),
-      frequency: number_in(line, 2),
-      power: number_in(line, 3),
-      amplitude: number_in(line, 4),
-      partners: flagged.words()
-        .map(rank => rank.trim_chars(rank_marks).to_int() else panic("a rank")),
-      other_flags: flags.split_text("; ")
-        .filter(flag => not flag.is_empty() and not flag.contains("#"))
-        .map(flag => "{flag}"),
-    })
-  }
-
-  listed
-}
-
-const rank_marks = ascii_set("#,")
-
-type Top = Int where 2 <= it <= 5
-type Tenths = Int where 2 <= it <= 9
-
 test "the printed report flags just the pairs that a plain model finds a strong rhythm apart" (
   campaign: Campaign,
   seed: u16,
-  top: Top,
+  top: ListSize,
   tenths: Tenths,
 ) with scenarios {
   with_tool(() => {
@@ -696,14 +645,14 @@ test "the printed report flags just the pairs that a plain model finds a strong 
   })
 }
 
-type Short = Int where 1 <= it <= 4
+type ShortListSize = Int where 1 <= it <= 4
 
 // The harm would be to hear less of a candidate's aliases just because the list is short. The test
 // above checks the list of five against a model.
 test "a short list flags each candidate that the list of five does" (
   campaign: Campaign,
   seed: u16,
-  top: Short,
+  top: ShortListSize,
   tenths: Tenths,
 ) with scenarios {
   with_tool(() => {
@@ -735,7 +684,7 @@ test "a short list flags each candidate that the list of five does" (
 test "a candidate is flagged just if it's at an edge, or its amplitude is beyond the data" (
   campaign: Campaign,
   seed: u16,
-  top: Top,
+  top: ListSize,
   level: i8,
 ) with scenarios {
   with_tool(() => {
@@ -772,17 +721,13 @@ test "a fast star fits exactly only if each of its files is corrected once" with
     write_star(rows_of(wave(random_times(30, 400.0, 2), period: 0.03)), "archive.csv")
 
     options = "--earth orbit.csv --ra 0 --dec 0 --min-period 0.0299 --max-period 0.0301 --top 1"
-    best = run_command("find seen.csv archive.csv {options}").stdout.lines()[4].words().list()
-    expect best[1].to_float() is some(period) and period.is_near(0.03, 1e-8)
-    expect best[3] == "1.0000"
+    best = read_ranking(run_command("find seen.csv archive.csv {options}").stdout)[0]
+    expect best.period.is_near(0.03, 1e-8) and best.power == 1.0
 
-    smeared =
-      run_command("find mismarked.csv archive.csv {options}").stdout.lines()[4].words().list()
-    expect smeared[3].to_float() is some(power) and power < 0.9
+    smeared = read_ranking(run_command("find mismarked.csv archive.csv {options}").stdout)[0]
+    expect smeared.power < 0.9
   })
 }
-
-type Hundredths = Int where 30 <= it <= 60
 
 // Each file is a season of one star. Earth runs along a straight line, so the time at which it saw
 // the light can be worked out exactly. It's up to 8 minutes from the barycenter's.
@@ -805,10 +750,10 @@ test "a star's period comes out exactly, however its files are split and marked"
     }
 
     options = "{orbit} --min-period 0.25 --max-period 0.7 --top 1"
-    lines = run_command("find {names}{options}").stdout.lines()
-    expect lines[0].starts_with("Measurements: {8 * frames.size} over ")
-    expect lines[4].words().get(1)?.to_float() is some(found) and found.is_near(period, 2e-8)
-    expect lines[4].words().get(3) == "1.0000"
+    report = run_command("find {names}{options}").stdout
+    expect report.starts_with("Measurements: {8 * frames.size} over ")
+    best = read_ranking(report)[0]
+    expect best.period.is_near(period, 2e-8) and best.power == 1.0
   })
 }
 
@@ -876,7 +821,7 @@ test "a candidate that's half of a binary's period is flagged, and keeps its ran
 test "each listed candidate is flagged just if a plain model fits twice its period better" (
   seed: u16,
   tenths: Tenths,
-  top: Top,
+  top: ListSize,
 ) with scenarios {
   with_tool(() => {
     star = binary(random_times(40, 12.0, seed), period: 1.3).map(each => Measurement {
@@ -897,11 +842,6 @@ test "each listed candidate is flagged just if a plain model fits twice its peri
       if not doubled.is_near(0.8 * own, 1e-5) { expect is_flagged == (doubled < 0.8 * own) }
     }
   })
-}
-
-fn span_of(star: [Measurement]) -> F64 {
-  times = star.map(each => each.time).sorted_by(time => time)
-  times[times.size - 1] - times[0]
 }
 
 // The reciprocal of this search's lowest frequency is too large for a float.
@@ -1457,7 +1397,7 @@ type Spans = Int where 1 <= it <= 40
 test "the warning of a slow star comes just if a plain model fits twice the span nearly as well" (
   campaign: Campaign,
   quarter_spans: Spans,
-  top: Top,
+  top: ListSize,
   seed: u16,
 ) with scenarios {
   with_tool(() => {

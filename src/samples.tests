@@ -78,6 +78,11 @@ pub fn with_noise(measurements: [Measurement], seed: Int) -> List<Measurement> {
   })
 }
 
+pub fn span_of(star: [Measurement]) -> F64 {
+  times = star.map(each => each.time).sorted_by(time => time)
+  times[times.size - 1] - times[0]
+}
+
 // The share of a constant's chi-squared that goes away when a sine wave is fitted too. Each term is
 // projected out of the data in turn (Gram-Schmidt), which shares no formula with the real code.
 pub fn model_power(measurements: [Measurement], frequency: F64) -> F64 {
