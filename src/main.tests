@@ -1,20 +1,19 @@
 // These tests run the real main on a simulated machine.
 import math { tau }
 import server/scenarios { CommandResult, run_command, write_file }
-import ./end_to_end/helpers {
-  Frames, Hundredths, ListSize, Listed, Tenths, failure, is_usage_error, number_in, read_ranking,
-  rows_of, write_star, write_straight_orbit, write_untidy_files,
-}
+import ./fold { BinCount }
 import ./light_curve { Measurement }
 import ./samples {
   Campaign, binary, first_day, model_power, model_scatter, model_strength_near, nightly_times,
   random_times, span_of, wave, with_noise,
 }
+import ./end_to_end/fixtures { geometry, rr_lyrae }
+import ./end_to_end/helpers {
+  Frames, Hundredths, ListSize, Listed, Tenths, failure, is_usage_error, number_in, read_ranking,
+  rows_of, write_star, write_straight_orbit, write_untidy_files,
+}
 
-// On day 100, Earth is 1 au from the barycenter toward the star that `geometry` names.
-const geometry = "--earth earth.csv --ra 12:00:00 --dec -00:00:00"
-
-fn with_tool(scene: fn()) {
+pub fn with_tool(scene: fn()) {
   scenarios.run(
     main,
     autostart: false,
@@ -25,208 +24,6 @@ fn with_tool(scene: fn()) {
     ],
     scene,
   )
-}
-
-test "each file is corrected or left alone, by its own mark" with scenarios {
-  with_tool(() => {
-    once = run_command("correct raw.csv done.csv {geometry}")
-    expect once == CommandResult {
-      stdout: "bjd,brightness,uncertainty\n"
-        + "100.00577551833143,7,0.1\n100,8,0.2\n2460000.1234567,9,0.3\n",
-    }
-
-    write_file("once.csv", once.stdout)
-    expect run_command("correct once.csv {geometry}") == once
-    expect run_command("correct once.csv") == once
-  })
-}
-
-test "a wide gap in the table gets a warning, if it's used" with scenarios {
-  with_tool(() => {
-    write_file("gap.csv", "jd,brightness,uncertainty\n150,7,0.1\n")
-    outcome = run_command("correct gap.csv {geometry}")
-    expect outcome.exit_code == 0 and outcome.stdout.lines().size == 2
-    expect outcome.stderr
-      == "starperiod: warning: gap.csv: Earth's positions are up to 90.0 days apart at its times, "
-        + "so their corrections may be off by seconds or more\n"
-  })
-}
-
-// A real row of Earth's positions, and a real star.
-const june_21 = "2461212.5,-0.01385632,-0.93238988,-0.40423486"
-const rr_lyrae = "--earth earth.csv --ra 291.37 --dec 42.78"
-
-test "a gap gets a warning as soon as it's over 10 days" with scenarios {
-  with_tool(() => {
-    write_file("star.csv", "jd,brightness,uncertainty\n2461218.0,7.61,0.02\n")
-    write_file("earth.csv", "jd,x,y,z\n{june_21}\n2461223.5,0.17137326,-0.9195724,-0.39867788\n")
-    expect run_command("correct star.csv {rr_lyrae}") == CommandResult {
-      stdout: "bjd,brightness,uncertainty\n2461218.0022022794,7.61,0.02\n",
-      stderr: "starperiod: warning: star.csv: Earth's positions are up to 11.0 days apart at its "
-        + "times, so their corrections may be off by seconds or more\n",
-    }
-
-    for (last_day, is_wide) in [(2461222.5, false), (2461222.500001, true)] {
-      write_file("earth.csv", "jd,x,y,z\n{june_21}\n{last_day},0.155,-0.922,-0.4\n")
-      outcome = run_command("correct star.csv {rr_lyrae}")
-      expect outcome.exit_code == 0 and outcome.stderr.contains("days apart") == is_wide
-    }
-  })
-}
-
-const two_raw_rows = "jd,brightness,uncertainty\n2461212.75,7.61,0.02\n2461213.25,7.93,0.03\n"
-
-const table_warning = "starperiod: warning: earth.csv: these don't look like Earth's positions, "
-  + "which should be in astronomical units on equatorial axes\n"
-
-test "a table on ecliptic axes gets a warning, and is still used" with scenarios {
-  with_tool(() => {
-    write_file("star.csv", two_raw_rows)
-    write_file(
-      "earth.csv",
-      "jd,x,y,z\n2461212.5,-0.01385632,-1.01624638,0.0\n2461213.5,0.00305878,-1.01640426,0.0\n",
-    )
-    expect run_command("correct star.csv {rr_lyrae}") == CommandResult {
-      stdout: "bjd,brightness,uncertainty\n"
-        + "2461212.7539970106,7.61,0.02\n2461213.2540103863,7.93,0.03\n",
-      stderr: table_warning,
-    }
-  })
-}
-
-fn repeat_warning(file: Str, count: Str) -> Text {
-  "starperiod: warning: {file}: {count} seen before, "
-    + "with the same corrected time, brightness and uncertainty; each repeat is kept\n"
-}
-
-test "a file's own corrected copy gets a warning, and is still used" with scenarios {
-  with_tool(() => {
-    rows = "2461212.7520802347,7.61,0.02\n2461213.2520934613,7.93,0.03\n"
-    write_file("earth.csv", "jd,x,y,z\n{june_21}\n2461213.5,0.00305878,-0.93253473,-0.40429766\n")
-    write_file("star.csv", two_raw_rows)
-    write_file("corrected.csv", "bjd,brightness,uncertainty\n{rows}")
-    expect run_command("correct star.csv corrected.csv {rr_lyrae}") == CommandResult {
-      stdout: "bjd,brightness,uncertainty\n{rows}{rows}",
-      stderr: repeat_warning("corrected.csv", "2 measurements"),
-    }
-  })
-}
-
-test "times that can't be corrected are refused, and nothing is printed" with scenarios {
-  with_tool(() => {
-    write_file("late.csv", "jd,brightness,uncertainty\n150,7,0.1\n190.5,7,0.1\n")
-    expect run_command("correct raw.csv late.csv {geometry}") == failure(
-      1,
-      "late.csv: jd 190.5 is outside the table of Earth's positions, which runs from 100 to 190",
-    )
-    expect run_command("correct done.csv raw.csv") == failure(
-      1,
-      "raw.csv: its times aren't marked as corrected, so give --earth, --ra and --dec",
-    )
-  })
-}
-
-test "a file that can't be used is refused by its name" with scenarios {
-  with_tool(() => {
-    write_file("bad.csv", "jd,brightness,uncertainty\n1,7,x\n")
-    expect run_command("correct bad.csv")
-      == failure(1, "bad.csv: line 2: uncertainty must be a number, but it's \"x\"")
-    expect run_command("correct raw.csv --earth bad.csv --ra 0 --dec 0")
-      == failure(1, "bad.csv: the header has no column named x")
-    expect run_command("correct x") == failure(2, "\"x\": no such file or folder")
-  })
-}
-
-test "a row whose first cell begins with # isn't skipped in silence" with scenarios {
-  with_tool(() => {
-    write_file("log.csv", "id,bjd,brightness,uncertainty\n#11,1,7,0.1\n#12,2,8,0.1\nb,3,9,0.1\n")
-    write_file("lookup.csv", "# a,b,c\nbjd,brightness,uncertainty\n# dusk\n#N/A,7,0.1\n4,8,0.1\n")
-    expect run_command("correct log.csv lookup.csv") == CommandResult {
-      stdout: "bjd,brightness,uncertainty\n3,9,0.1\n4,8,0.1\n",
-      stderr: "starperiod: warning: log.csv: skipped 2 rows beginning with #, first at line 2\n"
-        + "starperiod: warning: lookup.csv: skipped 1 row beginning with #, first at line 4\n",
-    }
-  })
-}
-
-test "a short row that begins with # isn't skipped in silence" with scenarios {
-  with_tool(() => {
-    write_file(
-      "star.csv",
-      "label,bjd,brightness,uncertainty\n11,2460001.5,7.1,0.01\n#12,2460002.5,7.2\n"
-        + "# cloudy, stopped early\n#N/A,2460003.5,7.3\n14,2460004.5,7.4,0.01\n",
-    )
-    expect run_command("correct star.csv") == CommandResult {
-      stdout: "bjd,brightness,uncertainty\n2460001.5,7.1,0.01\n2460004.5,7.4,0.01\n",
-      stderr: "starperiod: warning: star.csv: skipped 2 rows beginning with #, first at line 3\n",
-    }
-  })
-}
-
-test "ditto marks can't join a row to one that's commented out" with scenarios {
-  hidden = "star.csv: line 3: a quote isn't closed before a line that looks like another row"
-  with_tool(() => {
-    write_file(
-      "star.csv",
-      "bjd,filter,brightness,uncertainty\n2460001.5,V,7.1,0.01\n2460002.5,\",7.2,0.01\n"
-        + "#2460003.5,\",99.9,0.5\n2460004.5,V,7.4,0.01\n",
-    )
-    expect run_command("correct star.csv") == failure(1, hidden)
-
-    write_file(
-      "star.csv",
-      "bjd,brightness,uncertainty,note\n2460001.5,7.1,0.01,clear\n2460002.5,7.2,0.01,\"\n"
-        + "#2460003.5,7.3,0.01,\"\n2460004.5,7.4,0.01,haze\n",
-    )
-    expect run_command("fold star.csv --period 2") == failure(1, hidden)
-  })
-}
-
-test "a note's later line may begin with #, if it looks like no row" with scenarios {
-  with_tool(() => {
-    write_file(
-      "star.csv",
-      "bjd,brightness,uncertainty,note\n2460001.5,7.1,0.01,\"haze, and comparison star\n"
-        + "#2 was hidden\"\n2460002.5,7.2,0.01,clear\n",
-    )
-    expect run_command("correct star.csv") == CommandResult {
-      stdout: "bjd,brightness,uncertainty\n2460001.5,7.1,0.01\n2460002.5,7.2,0.01\n",
-    }
-  })
-}
-
-// What a log's first cell may hold, some of which a CSV reader takes for more than text.
-table Label | cell: Str {
-  empty     | ""
-  word      | "V12"
-  numbered  | "#12"
-  no_value  | "#N/A"
-  indented  | " #12"
-  quoted    | "\"#12\""
-  semicolon | ";12"
-  ditto     | "\""
-}
-
-// The harm would be to lose a measurement unawares. This doesn't know which rows get skipped.
-test "whatever its label, each row is printed or counted in a warning, or the file is refused" (
-  labels: List<Label>,
-) with scenarios {
-  with_tool(() => {
-    rows = List.filled_by(labels.size, i => "{labels[i].cell},{i},7,0.1\n")
-    write_file("log.csv", "label,bjd,brightness,uncertainty\n" + rows.join(""))
-    outcome = run_command("correct log.csv")
-    if outcome.exit_code == 1 {
-      expect labels.has(:ditto) and outcome.stdout.is_empty()
-      return
-    }
-
-    missing = List.filled_by(labels.size, i => i).filter(i => not outcome.stdout.contains("\n{i},"))
-    expect outcome.exit_code == 0 and outcome.stderr.is_empty() == missing.is_empty()
-    if missing.first() is some(first) {
-      expect outcome.stderr.contains(" {missing.size} row")
-      expect outcome.stderr.ends_with(" line {first + 2}\n")
-    }
-  })
 }
 
 test "the star's direction has to be complete and in range" with scenarios {
@@ -509,94 +306,6 @@ test "a fit that swings more than the star was seen to is flagged" with scenario
   })
 }
 
-// Each of a sighting's numbers has just two values, so that many sightings are alike. The last
-// field only changes how a brightness of 0 is written.
-data Sighting { is_late: Bool, is_bright: Bool, is_precise: Bool, is_signed: Bool }
-type Sightings = List<Sighting> where it.size <= 5
-data Logbook { frame: light_curve.Frame, sightings: Sightings }
-type Logbooks = List<Logbook> where 1 <= it.size <= 4
-
-// The harm would be to count a measurement twice unawares, however it got there.
-test "each file with repeats gets one warning that counts them, and every one is kept" (
-  logbooks: Logbooks,
-  is_search: Bool,
-) with scenarios {
-  with_tool(() => {
-    write_star(rows_of(wave([101.0, 102.0, 103.0, 105.0], period: 2.5)), "base.csv")
-    var names = "base.csv", warnings = "", earlier = List<(Bool, Bool, Bool)>()
-    for i, logbook in logbooks {
-      var text = "{logbook.frame.column},brightness,uncertainty\n", repeats = 0
-      for each in logbook.sightings {
-        // Day 100 is corrected by 1 au, and day 190 by nothing.
-        early = if logbook.frame is :earth { "100" } else { "100.00577551833143" }
-        zero = if each.is_signed { "-0.0" } else { "0" }
-        text.add(if each.is_late { "190," } else { "{early}," })
-        text.add(if each.is_bright { "1e-300," } else { "{zero}," })
-        text.add(if each.is_precise { "0.1\n" } else { "0.10000000000000002\n" })
-        if earlier.has((each.is_late, each.is_bright, each.is_precise)) { repeats += 1 }
-        earlier.push((each.is_late, each.is_bright, each.is_precise))
-      }
-
-      write_file("{i}.csv", text)
-      names.add(" {i}.csv")
-      if repeats > 0 {
-        warnings.add(repeat_warning("{i}.csv", repeats.with_noun("measurement", "measurements")))
-      }
-    }
-
-    command = if is_search { "find --min-period 2 --max-period 3" } else { "correct" }
-    outcome = run_command("{command} {names} {geometry}")
-    expect outcome.exit_code == 0 and outcome.stderr == warnings
-    if is_search {
-      expect outcome.stdout.starts_with("Measurements: {4 + earlier.size} over ")
-    } else {
-      expect outcome.stdout.lines().size == 5 + earlier.size
-    }
-  })
-}
-
-// A way to get Earth's positions wrong. `tilt` is the angle in degrees from the orbit to the x-y
-// plane, and `scale` is an au in the table's unit.
-table Mistake | tilt: F64 | scale: F64 {
-  no_mistake  | 23.439    | 1.0
-  ecliptic    | 0.0       | 1.0
-  south_up    | -23.439   | 1.0
-  y_for_z     | 66.561    | 1.0
-  light_days  | 23.439    | 0.005776
-  hundred_gm  | 23.439    | 1.496
-}
-
-// The harm would be to trust a wrong table, or to doubt a right one. This knows Earth's orbit, and
-// not the rule's limits. The mistake may be only in the table's first or last ten days.
-test "a table of Earth's real orbit gets one warning if it has a mistake, and else none" (
-  mistake: Mistake,
-  start: u16,
-  is_in_first_part: Bool,
-  is_in_last_part: Bool,
-  is_search: Bool,
-) with scenarios {
-  with_tool(() => {
-    rows = List.filled_by(31, day => {
-      is_wrong = (day <= 10 and is_in_first_part) or (day >= 20 and is_in_last_part)
-      made = if is_wrong { mistake } else { Mistake.no_mistake }
-      longitude = tau * F64(Int(start) + day) / 365.25
-      distance = made.scale * (1.0 - 0.0167 * (longitude - 1.8).cos())
-      (x, y) = (distance * longitude.cos(), distance * longitude.sin())
-      tilt = made.tilt.to_radians()
-      "{first_day + F64(day)},{x},{y * tilt.cos()},{y * tilt.sin()}\n"
-    })
-
-    write_file("earth.csv", "jd,x,y,z\n" + rows.join(""))
-    write_star(rows_of(wave(random_times(5, 30.0, 1), period: 2.5)), "a.csv", :earth)
-    write_star(rows_of(wave(random_times(5, 30.0, 2), period: 2.5)), "b.csv", :earth)
-    command = if is_search { "find --min-period 9" } else { "correct" }
-    outcome = run_command("{command} a.csv b.csv {rr_lyrae}")
-    has_mistake = mistake is not :no_mistake and (is_in_first_part or is_in_last_part)
-    expect outcome.exit_code == 0
-    expect outcome.stderr == if has_mistake { table_warning } else { "" }
-  })
-}
-
 test "the printed report flags just the pairs that a plain model finds a strong rhythm apart" (
   campaign: Campaign,
   seed: u16,
@@ -702,58 +411,6 @@ test "a candidate is flagged just if it's at an edge, or its amplitude is beyond
 
       expect each.other_flags.has("edge of range") == [0.97, 1.02].has(each.period)
     }
-  })
-}
-
-// Earth's orbit shifts the times by up to a fifth of this star's 43-minute period.
-test "a fast star fits exactly only if each of its files is corrected once" with scenarios {
-  with_tool(() => {
-    offset_on = List.filled_by(201, day => (tau * F64(day) / 365.25).cos())
-    rows = List.filled_by(201, day => "{first_day + F64(day)},{offset_on[day]},0,0\n")
-    write_file("orbit.csv", "jd,x,y,z\n" + rows.join(""))
-    seen = wave(random_times(30, 199.0, 1).map(time => time + 0.5), period: 0.03).map(each => {
-      offset = (tau * (each.time - first_day) / 365.25).cos()
-      Measurement { ..each, time: each.time - offset * 499.004784 / 86_400.0 }
-    })
-
-    write_star(rows_of(seen), "seen.csv", :earth)
-    write_star(rows_of(seen), "mismarked.csv")
-    write_star(rows_of(wave(random_times(30, 400.0, 2), period: 0.03)), "archive.csv")
-
-    options = "--earth orbit.csv --ra 0 --dec 0 --min-period 0.0299 --max-period 0.0301 --top 1"
-    best = read_ranking(run_command("find seen.csv archive.csv {options}").stdout)[0]
-    expect best.period.is_near(0.03, 1e-8) and best.power == 1.0
-
-    smeared = read_ranking(run_command("find mismarked.csv archive.csv {options}").stdout)[0]
-    expect smeared.power < 0.9
-  })
-}
-
-// Each file is a season of one star. Earth runs along a straight line, so the time at which it saw
-// the light can be worked out exactly. It's up to 8 minutes from the barycenter's.
-test "a star's period comes out exactly, however its files are split and marked" (
-  frames: Frames,
-  hundredths: Hundredths,
-  seed: u16,
-) with scenarios {
-  with_tool(() => {
-    orbit = write_straight_orbit(days: 10.0)
-    period = F64(hundredths) / 100.0
-    var names = ""
-    for i, frame in frames {
-      seen = random_times(8, 10.0, Int(seed) + i)
-      arrived = seen.map(time => time + ((time - first_day) / 5.0 - 1.0) * 499.004784 / 86_400.0)
-      star = wave(arrived, period, uncertainty: 0.1 * F64(i + 1))
-      as_seen = List.filled_by(8, row => Measurement { ..star[row], time: seen[row] })
-      write_star(rows_of(if frame is :earth { as_seen } else { star }), "{i}.csv", frame)
-      names.add("{i}.csv ")
-    }
-
-    options = "{orbit} --min-period 0.25 --max-period 0.7 --top 1"
-    report = run_command("find {names}{options}").stdout
-    expect report.starts_with("Measurements: {8 * frames.size} over ")
-    best = read_ranking(report)[0]
-    expect best.period.is_near(period, 2e-8) and best.power == 1.0
   })
 }
 
@@ -1064,7 +721,7 @@ test "a fold warns as correct does, and is the same on the output of correct or 
   frames: Frames,
   hundredths: Hundredths,
   epoch: i16?,
-  bins: fold.BinCount,
+  bins: BinCount,
   seed: u16,
 ) with scenarios {
   with_tool(() => {
