@@ -1,15 +1,12 @@
 // These tests run the real main on a simulated machine.
-import math { tau }
 import server/scenarios { CommandResult, run_command, write_file }
 import ./fold { BinCount }
 import ./light_curve { Measurement }
-import ./samples {
-  Campaign, binary, first_day, model_power, model_scatter, random_times, span_of, wave, with_noise,
-}
-import ./end_to_end/fixtures { geometry, rr_lyrae }
+import ./samples { binary, first_day, random_times, with_noise }
+import ./end_to_end/fixtures { dates_warning, geometry, rr_lyrae, slow_warning }
 import ./end_to_end/helpers {
-  Frames, Hundredths, ListSize, Tenths, failure, is_usage_error, number_in, read_ranking, rows_of,
-  write_star, write_straight_orbit, write_untidy_files,
+  Frames, Hundredths, failure, is_usage_error, number_in, rows_of, write_star, write_straight_orbit,
+  write_untidy_files,
 }
 
 pub fn with_tool(scene: fn()) {
@@ -30,80 +27,6 @@ test "the star's direction has to be complete and in range" with scenarios {
     expect is_usage_error("correct raw.csv --earth earth.csv --ra 10", "given together")
     expect is_usage_error("correct raw.csv --ra 10 --dec 10", "given together")
     expect is_usage_error("correct raw.csv --earth earth.csv --ra 10 --dec 91", "from -90 to 90")
-  })
-}
-
-// An eclipsing binary with a period of 1.3 days.
-const binary_rows = """
-  2460000.193,9.955,0.01 2460000.248,9.813,0.01 2460000.524,10.053,0.01 2460000.704,10.217,0.01
-  2460001.227,10.283,0.02 2460001.644,9.687,0.01 2460002.424,10.007,0.01 2460002.505,10.228,0.01
-  2460002.545,10.314,0.01 2460002.631,10.342,0.02 2460002.803,9.922,0.01 2460003.05,9.852,0.02
-  2460003.328,10.166,0.02 2460003.361,10.098,0.01 2460003.637,9.775,0.02 2460004.156,9.767,0.02
-  2460004.715,9.953,0.01 2460005.984,10.055,0.02 2460006.092,9.765,0.01 2460006.297,9.927,0.01
-  2460007.14,10.229,0.01 2460008.002,9.939,0.02 2460008.436,10.218,0.02 2460008.735,9.725,0.01
-  2460011.199,9.989,0.02 2460011.364,9.691,0.02 2460011.371,9.724,0.02 2460011.51,9.954,0.01
-  2460011.944,9.829,0.02 2460012.603,9.783,0.02 2460012.653,9.726,0.01 2460012.742,9.788,0.01
-  2460013.561,10.196,0.02 2460013.89,9.762,0.01 2460014.751,9.872,0.01 2460014.902,10.216,0.02
-  2460015.083,9.997,0.02 2460015.188,9.742,0.02 2460016.193,10.214,0.02 2460016.628,9.764,0.01
-  2460017.361,9.887,0.01 2460017.713,9.948,0.01 2460017.905,9.716,0.01 2460018.5,9.721,0.02
-  2460019.162,9.694,0.01 2460020.227,10.151,0.02 2460021.104,9.717,0.02 2460021.752,9.703,0.01
-  2460021.771,9.705,0.01 2460022.383,9.719,0.01 2460023.226,10.011,0.01 2460024.285,9.771,0.02
-  2460025.997,10.339,0.02 2460026.381,9.72,0.01 2460026.592,10.184,0.01 2460026.859,9.83,0.02
-  2460026.949,9.704,0.01 2460027.192,10.201,0.02 2460027.628,9.675,0.02 2460027.715,9.779,0.01
-  """
-
-test "a candidate that's half of a binary's period is flagged, and keeps its rank" with scenarios {
-  with_tool(() => {
-    write_star(binary_rows)
-    expect run_command("find star.csv --min-period 0.4 --max-period 3 --top 2") == CommandResult {
-      stdout: """
-        Measurements: 60 over 27.522 days
-        Searched:     periods from 0.4 to 3 days, at 598 frequencies
-
-        Rank  Period (days)  Cycles/day  Power   Amplitude  Flags
-          #1  0.64998444     1.5384984   0.9667  0.285      possible alias of an unlisted peak; twice this period (1.2999689) fits better
-          #2  0.43161339     2.3168883   0.2053  0.128
-
-        Use --top 5 to see the unlisted peaks.
-
-        """,
-    }
-  })
-}
-
-// Half of this star's period may be listed at any rank, since a faster wave is added to it.
-test "each listed candidate is flagged just if a plain model fits twice its period better" (
-  seed: u16,
-  tenths: Tenths,
-  top: ListSize,
-) with scenarios {
-  with_tool(() => {
-    star = binary(random_times(40, 12.0, seed), period: 1.3).map(each => Measurement {
-      ..each,
-      brightness: each.brightness + F64(tenths) / 20.0 * (tau * 5.0 * each.time / 1.3).sin(),
-    })
-
-    write_star(rows_of(star))
-    for each in read_ranking(run_command("find star.csv --min-period 0.2 --top {top}").stdout) {
-      is_flagged = each.other_flags.any(flag => flag.starts_with("twice this period ("))
-      if each.period > span_of(star) / 4.0 {
-        expect not is_flagged
-        continue
-      }
-
-      // The period is printed to eight digits, which can move a scatter a little.
-      (doubled, own) = (model_scatter(star, 2.0 * each.period), model_scatter(star, each.period))
-      if not doubled.is_near(0.8 * own, 1e-5) { expect is_flagged == (doubled < 0.8 * own) }
-    }
-  })
-}
-
-// The reciprocal of this search's lowest frequency is too large for a float.
-test "a candidate of the longest period that can be asked for isn't doubled" with scenarios {
-  with_tool(() => {
-    write_star(List.filled_by(30, i => "{F64(i) * 1e306},{i},0.1").join(" "))
-    outcome = run_command("find star.csv --min-period 1e307 --max-period {F64.max_value()}")
-    expect outcome.exit_code == 0 and not outcome.stdout.contains("twice")
   })
 }
 
@@ -157,67 +80,6 @@ test "a fold corrects each file by its own mark, and never the epoch" with scena
         0.500  2      7.54        0.0179       ........................................*
 
         Twice this period wasn't tried: that needs 30 different times, over four periods or more.
-
-        """,
-    }
-  })
-}
-
-test "a fold on half of a binary's period suggests the whole" with scenarios {
-  with_tool(() => {
-    write_star(binary_rows)
-    expect run_command("fold star.csv --period 0.65 --bins 5") == CommandResult {
-      stdout: """
-        Measurements: 60 over 27.522 days
-        Period:       0.65 days
-        Epoch:        2460000.193000 (bjd)
-
-        Phase  Count  Brightness  Uncertainty  Curve
-        0.000  23     9.76756     0.0026       *
-        0.200  11     9.7804      0.00338      .*
-        0.400  9      10.0459     0.00385      .......................*
-        0.600  9      10.2431     0.00436      ........................................*
-        0.800  8      10.0208     0.00485      .....................*
-
-        Twice this period fits better (scatter 0.0104 against 0.0324). Try --period 1.3.
-
-        """,
-    }
-  })
-}
-
-test "a fold on a binary's whole period doesn't suggest twice that" with scenarios {
-  with_tool(() => {
-    write_star(binary_rows)
-    expect run_command("fold star.csv --period 1.3 --epoch 2460000") == CommandResult {
-      stdout: """
-        Measurements: 60 over 27.522 days
-        Period:       1.3 days
-        Epoch:        2460000.000000 (bjd)
-
-        Phase  Count  Brightness  Uncertainty  Curve
-        0.000  1      10.342      0.02         ........................................*
-        0.050  0
-        0.100  1      9.955       0.01         ................*
-        0.150  5      9.86136     0.00603      ..........*
-        0.200  3      9.719       0.00816      .*
-        0.250  3      9.70033     0.00667      *
-        0.300  3      9.82844     0.00667      ........*
-        0.350  1      9.887       0.01         ............*
-        0.400  2      10.0816     0.00894      ........................*
-        0.450  5      10.2091     0.00603      ................................*
-        0.500  1      10.217      0.01         ................................*
-        0.550  3      10.1182     0.00816      ..........................*
-        0.600  5      9.96773     0.00603      .................*
-        0.650  6      9.7695      0.00577      ....*
-        0.700  8      9.70935     0.00392      .*
-        0.750  3      9.74389     0.00667      ...*
-        0.800  2      9.8575      0.00707      ..........*
-        0.850  3      9.99067     0.00577      ..................*
-        0.900  3      10.2327     0.00816      .................................*
-        0.950  2      10.319      0.00894      .......................................*
-
-        Twice this period isn't clearly better (scatter 0.0102 against 0.0104).
 
         """,
     }
@@ -367,10 +229,6 @@ test "a time of -0 folds as the output of correct does" with scenarios {
     expect report.stdout.contains(" 0.000000 (bjd)")
     expect run_command("fold again.csv --period 1") == report
   })
-}
-
-fn dates_warning(count: Int, total: Int) -> Text {
-  "starperiod: warning: the dates left out {count} of {total} measurements\n"
 }
 
 test "the dates include both ends, and the rows keep their order" with scenarios {
@@ -598,79 +456,5 @@ test "dates give the answer that deleting the other rows does, and only add thei
       expect outcomes[i] == CommandResult { ..by_hand, stderr }
       expect run_command("{command} copy.csv{dates}").stdout == by_hand.stdout
     }
-  })
-}
-
-// One season of a star with a period of 400 days, and then the three years after it.
-const slow_season_rows = """
-  2460000.464,10.06,0.05 2460002.487,10.14,0.05 2460009.452,10.29,0.05 2460017.406,10.47,0.05
-  2460025.476,10.74,0.05 2460030.403,10.9,0.05 2460031.487,10.87,0.05 2460034.488,11.04,0.05
-  2460048.471,11.42,0.05 2460051.48,11.42,0.05 2460061.444,11.74,0.05 2460070.41,11.75,0.05
-  2460071.414,11.83,0.05 2460075.444,11.98,0.05 2460076.463,11.85,0.05 2460078.439,11.94,0.05
-  2460081.435,11.86,0.05 2460084.49,11.91,0.05 2460086.468,12.04,0.05 2460091.499,11.94,0.05
-  2460092.467,12.04,0.05 2460093.496,12.07,0.05 2460096.49,11.93,0.05 2460099.421,11.97,0.05
-  """
-
-const slow_later_rows = """
-  2460180.483,10.57,0.05 2460250.406,8.56,0.05 2460320.485,8.12,0.05 2460390.48,9.7,0.05
-  2460460.441,11.65,0.05 2460530.477,11.81,0.05 2460600.487,10.05,0.05 2460670.404,8.23,0.05
-  2460740.472,8.34,0.05 2460810.498,10.42,0.05 2460880.451,11.95,0.05 2460950.408,11.4,0.05
-  2461020.46,9.4,0.05 2461090.441,8.03,0.05 2461160.461,8.84,0.05
-  """
-
-const slow_warning = "starperiod: warning: the period may be longer than the span of the "
-  + "measurements, so try a larger --max-period\n"
-
-test "one season of a slow star gets a warning after any others, and the same report"
-    with scenarios {
-  with_tool(() => {
-    stdout = """
-      Measurements: 24 over 98.957 days
-      Searched:     periods from 0.05 to 98.957 days, at 19,783 frequencies
-
-      Rank  Period (days)  Cycles/day  Power   Amplitude  Flags
-        #1  0.99459707     1.0054323   0.9671  0.898      possible alias of an unlisted peak
-
-      Use --top 5 to see the unlisted peaks.
-
-      """
-
-    write_star(slow_season_rows)
-    expect run_command("find star.csv --top 1") == CommandResult { stdout, stderr: slow_warning }
-
-    write_star("{slow_season_rows} {slow_later_rows}")
-    expect run_command("find star.csv --to 2460100 --top 1")
-      == CommandResult { stdout, stderr: dates_warning(15, 39) + slow_warning }
-    expect run_command("find star.csv").stderr.is_empty()
-  })
-}
-
-type Spans = Int where 1 <= it <= 40
-
-// The periods run from a quarter of the span to ten times it, so the rule goes both ways.
-test "the warning of a slow star comes just if a plain model fits twice the span nearly as well" (
-  campaign: Campaign,
-  quarter_spans: Spans,
-  top: ListSize,
-  seed: u16,
-) with scenarios {
-  with_tool(() => {
-    times = campaign.times(seed)
-    star = with_noise(wave(times, period: F64(campaign.days * quarter_spans) / 4.0), seed)
-    write_star(rows_of(star))
-    search = "find star.csv --min-period 0.6 --top {top}"
-    outcome = run_command(search)
-    expect outcome.exit_code == 0
-
-    // The frequency is printed to eight digits, which can move its power a little.
-    best = model_power(star, read_ranking(outcome.stdout)[0].frequency)
-    slow = model_power(star, 0.5 / span_of(star))
-    if not slow.is_near(0.9 * best, 1e-4) {
-      expect outcome.stderr == if slow > 0.9 * best { slow_warning } else { "" }
-    }
-
-    // The same range, when it's asked for, gives the same report and never the warning.
-    expect run_command("{search} --max-period {span_of(star)}")
-      == CommandResult { stdout: outcome.stdout }
   })
 }

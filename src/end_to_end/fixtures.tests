@@ -8,3 +8,10 @@ pub const june_21 = "2461212.5,-0.01385632,-0.93238988,-0.40423486"
 pub const rr_lyrae = "--earth earth.csv --ra 291.37 --dec 42.78"
 
 pub const two_raw_rows = "jd,brightness,uncertainty\n2461212.75,7.61,0.02\n2461213.25,7.93,0.03\n"
+
+pub fn dates_warning(count: Int, total: Int) -> Text {
+  "starperiod: warning: the dates left out {count} of {total} measurements\n"
+}
+
+pub const slow_warning = "starperiod: warning: the period may be longer than the span of the "
+  + "measurements, so try a larger --max-period\n"
