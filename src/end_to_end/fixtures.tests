@@ -25,3 +25,5 @@ pub const july_table = "jd,x,y,z\n2460140.0,0.370981,-0.86844622,-0.37651228\n"
   + "2460141.0,0.3866568,-0.86262523,-0.3739886\n2460142.0,0.40222382,-0.85656135,-0.37135962\n"
 
 pub const july_nights = "jd,brightness,uncertainty\n2460140.249,7.5,0.02\n2460141.1,7.2,0.02\n"
+
+pub const commands: List<Text> = ["find", "fold --period 2", "correct"]
