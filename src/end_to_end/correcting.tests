@@ -4,7 +4,7 @@ import server/scenarios { CommandResult, run_command, write_file }
 import ../light_curve { Measurement }
 import ../main { with_tool }
 import ../samples { first_day, random_times, wave }
-import ./fixtures { geometry, june_21, rr_lyrae, two_raw_rows }
+import ./fixtures { geometry, july_table, june_21, rr_lyrae, two_raw_rows }
 import ./helpers {
   Frames, Hundredths, failure, read_ranking, rows_of, write_star, write_straight_orbit,
 }
@@ -20,6 +20,26 @@ test "each file is corrected or left alone, by its own mark" with scenarios {
     write_file("once.csv", once.stdout)
     expect run_command("correct once.csv {geometry}") == once
     expect run_command("correct once.csv") == once
+  })
+}
+
+test "the table covers its first and last times, and a file with both columns counts as corrected"
+    with scenarios {
+  with_tool(() => {
+    write_file("earth.csv", july_table)
+    write_star("2460142.0,7.4,0.02 2460140.0,7.5,0.02 2460141.25,7.2,0.03", "nights.csv", :earth)
+    write_file("both.csv", "jd,bjd,brightness,uncertainty\n2460010.3,2460010.2987,7.7,0.04\n")
+    options = "--earth earth.csv --ra 18:30:00 --dec -00:30:00"
+    expect run_command("correct nights.csv both.csv {options}") == CommandResult {
+      stdout: """
+        bjd,brightness,uncertainty
+        2460142.0052265003,7.4,0.02
+        2460140.0052712597,7.5,0.02
+        2460141.255243839,7.2,0.03
+        2460010.2987,7.7,0.04
+
+        """,
+    }
   })
 }
 

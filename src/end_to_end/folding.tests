@@ -31,6 +31,26 @@ test "a fold's report has a row for each bin, and a phase on a border is in the 
   })
 }
 
+test "one measurement is enough, and 0.3 days is three whole periods of 0.1" with scenarios {
+  with_tool(() => {
+    write_star("2460000.3,7.25,0.02")
+    expect run_command("fold star.csv --period 0.1 --epoch 2460000 --bins 2") == CommandResult {
+      stdout: """
+        Measurements: 1 over 0 days
+        Period:       0.1 days
+        Epoch:        2460000.000000 (bjd)
+
+        Phase  Count  Brightness  Uncertainty  Curve
+        0.000  1      7.25        0.02         *
+        0.500  0
+
+        Twice this period wasn't tried: that needs 30 different times, over four periods or more.
+
+        """,
+    }
+  })
+}
+
 test "a star that never changes folds flat, with numbers written as in a search" with scenarios {
   with_tool(() => {
     write_star(List.filled_by(2400, i => "{first_day + F64(i)},-0.0,0.1").join(" "))

@@ -40,6 +40,41 @@ test "the report ranks the candidates, and marks one at the edge of the range" w
   })
 }
 
+const clean_wave_rows = """
+  2460000.114,10.09,0.03 2460000.644,10.31,0.03 2460000.913,10.17,0.03 2460001.225,9.9,0.03
+  2460001.699,9.65,0.03 2460002.048,9.79,0.03 2460002.472,10.12,0.03 2460002.635,10.24,0.03
+  2460003.177,10.23,0.03 2460003.516,9.98,0.03 2460003.718,9.8,0.03 2460004.33,9.79,0.03
+  2460004.692,10.09,0.03 2460005.03,10.32,0.03 2460005.218,10.29,0.03 2460005.824,9.93,0.03
+  2460006.127,9.75,0.03 2460006.385,9.7,0.03 2460006.846,9.94,0.03 2460007.296,10.25,0.03
+  2460007.654,10.26,0.03 2460007.97,10.08,0.03 2460008.262,9.82,0.03 2460008.628,9.67,0.03
+  2460008.886,9.8,0.03 2460009.468,10.23,0.03 2460009.748,10.3,0.03 2460010.254,10.04,0.03
+  2460010.557,9.83,0.03 2460010.75,9.75,0.03 2460011.112,9.78,0.03 2460011.695,10.11,0.03
+  2460011.873,10.25,0.03 2460012.477,10.12,0.03 2460012.777,9.9,0.03 2460013.076,9.68,0.03
+  2460013.575,9.85,0.03 2460013.821,10.01,0.03 2460014.28,10.28,0.03 2460014.565,10.23,0.03
+  """
+
+test "five candidates are listed by default, however weak the rest are" with scenarios {
+  with_tool(() => {
+    write_star(clean_wave_rows)
+    expect run_command("find star.csv --min-period 1") == CommandResult {
+      stdout: """
+        Measurements: 40 over 14.451 days
+        Searched:     periods from 1 to 14.451 days, at 136 frequencies
+
+        Rank  Period (days)  Cycles/day  Power   Amplitude  Flags
+          #1  2.2967069      0.43540602  0.9888  0.303
+          #2  3.6773038      0.27193837  0.0405  0.062
+          #3  1.4965596      0.66819926  0.0383  0.0593
+          #4  2.9462711      0.33941208  0.0300  0.0529
+          #5  5.0601328      0.19762327  0.0281  0.052
+
+        No two of these candidates are a strong rhythm of the observation times apart.
+
+        """,
+    }
+  })
+}
+
 // Five hours of a star that fades faster and faster. The longer the wave, the better it fits.
 fn fading_star() -> List<Measurement> {
   List.filled_by(101, i => Measurement {
@@ -59,15 +94,43 @@ test "a star that only fades gets no period, however long --max-period is" with 
   })
 }
 
+const cut_short_warning = "starperiod: warning: the search stops at 100 times the span, "
+  + "since longer periods all fit alike\n"
+
 test "a range that's cut short at a hundred times the span gets a warning" with scenarios {
   with_tool(() => {
     write_star(rows_of(fading_star()))
     expect run_command("find star.csv --max-period 19").stderr.is_empty()
     outcome = run_command("find star.csv --max-period 21")
     expect outcome.exit_code == 0 and outcome.stdout.contains("periods from 0.05 to 20 days")
-    expect outcome.stderr
-      == "starperiod: warning: the search stops at 100 times the span, "
-        + "since longer periods all fit alike\n"
+    expect outcome.stderr == cut_short_warning
+  })
+}
+
+const parabola_rows = """
+  2460000.0,8.0,0.02 2460000.5,8.01,0.02 2460001.0,8.04,0.02 2460002.0,8.16,0.02
+  2460002.5,8.25,0.02 2460003.5,8.49,0.02 2460004.0,8.64,0.02
+  """
+
+test "a range that lies wholly beyond the span is searched, up to a hundred times it"
+    with scenarios {
+  with_tool(() => {
+    write_star(parabola_rows)
+    expect run_command("find star.csv --min-period 8 --max-period 1000") == CommandResult {
+      stdout: """
+        Measurements: 7 over 4 days
+        Searched:     periods from 8 to 400 days, at 6 frequencies
+
+        Rank  Period (days)  Cycles/day  Power   Amplitude  Flags
+          #1  400            0.0025      1.0000  324        edge of range; amplitude beyond the data
+
+        No two of these candidates are a strong rhythm of the observation times apart.
+
+        The power is still rising at an edge of the range. Try a wider --min-period or --max-period.
+
+        """,
+      stderr: cut_short_warning,
+    }
   })
 }
 

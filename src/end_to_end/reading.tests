@@ -3,6 +3,33 @@ import server/scenarios { CommandResult, run_command, write_file }
 import ../main { with_tool }
 import ./helpers { failure }
 
+test "a spreadsheet's file is read, whatever its spaces, capitals, quotes and notes"
+    with scenarios {
+  with_tool(() => {
+    lines = [
+      "\u{feff}# RR Lyr, 2023",
+      "Label, Uncertainty ,BJD,Brightness,Note",
+      `"#12",0.010, 2460001.5 ,7.10,"the 8"" scope"`,
+      "",
+      `b,2e-2,2460002.5,"7.2","`,
+      "haze, moon",
+      `"`,
+      `c,0.01,2460003.5,7.3,"6.5, 7.1, 7.8"`,
+    ]
+
+    write_file("star.csv", lines.join("\r\n") + "\r\n")
+    expect run_command("correct star.csv") == CommandResult {
+      stdout: """
+        bjd,brightness,uncertainty
+        2460001.5,7.1,0.01
+        2460002.5,7.2,0.02
+        2460003.5,7.3,0.01
+
+        """,
+    }
+  })
+}
+
 test "a file that can't be used is refused by its name" with scenarios {
   with_tool(() => {
     write_file("bad.csv", "jd,brightness,uncertainty\n1,7,x\n")
@@ -40,8 +67,35 @@ test "a short row that begins with # isn't skipped in silence" with scenarios {
   })
 }
 
+test "a # line is a comment unless it's below the header, with a row's commas or two numbers"
+    with scenarios {
+  with_tool(() => {
+    write_file(
+      "star.csv",
+      "# 2023,1,2,3\nbjd,brightness,uncertainty,note\n2460001.5,7.1,0.01,clear\n#2460002.5\n"
+        + "#\"2460003.5\",\"7.3\"\n# haze, then 2 clouds\n#N/A,N/A,N/A,cloud\n2460005.5,7.5,0.01,\n",
+    )
+    expect run_command("correct star.csv") == CommandResult {
+      stdout: "bjd,brightness,uncertainty\n2460001.5,7.1,0.01\n2460005.5,7.5,0.01\n",
+      stderr: "starperiod: warning: star.csv: skipped 2 rows beginning with #, first at line 5\n",
+    }
+  })
+}
+
+const hidden = "star.csv: line 3: a quote isn't closed before a line that looks like another row"
+
+test "ditto marks can't join a short row to the next" with scenarios {
+  with_tool(() => {
+    write_file(
+      "star.csv",
+      "bjd,brightness,note,uncertainty\n2460001.5,7.1,clear,0.01\n2460002.5,7.2,\"\n"
+        + "2460003.5,7.3,\",0.5\n",
+    )
+    expect run_command("correct star.csv") == failure(1, hidden)
+  })
+}
+
 test "ditto marks can't join a row to one that's commented out" with scenarios {
-  hidden = "star.csv: line 3: a quote isn't closed before a line that looks like another row"
   with_tool(() => {
     write_file(
       "star.csv",

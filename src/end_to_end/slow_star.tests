@@ -46,6 +46,35 @@ test "one season of a slow star gets a warning after any others, and the same re
   })
 }
 
+// A star with a period of 0.567 days, whose three precise measurements lie near a slow wave too.
+const fast_star_rows = """
+  2460000.549,9.983,0.1 2460001.324,10.006,0.1 2460001.367,10.506,0.1 2460002.32,10.217,0.003
+  2460002.583,9.957,0.1 2460006.349,10.214,0.1 2460007.391,10.099,0.003 2460007.442,10.341,0.1
+  2460008.364,9.416,0.1 2460009.302,9.993,0.1 2460009.378,9.912,0.1 2460009.472,9.755,0.1
+  2460009.488,9.579,0.1 2460011.326,9.761,0.1 2460012.465,9.977,0.003 2460013.48,9.554,0.1
+  2460016.359,9.563,0.1 2460016.46,10.182,0.1 2460017.408,9.646,0.1 2460019.401,10.339,0.1
+  """
+
+test "a fast star can get the warning, if a few measurements have most of the weight"
+    with scenarios {
+  with_tool(() => {
+    write_star(fast_star_rows)
+    expect run_command("find star.csv --min-period 0.4 --top 1") == CommandResult {
+      stdout: """
+        Measurements: 20 over 18.852 days
+        Searched:     periods from 0.4 to 18.852 days, at 463 frequencies
+
+        Rank  Period (days)  Cycles/day  Power   Amplitude  Flags
+          #1  0.56700904     1.7636403   0.9880  0.38       possible alias of an unlisted peak
+
+        Use --top 5 to see the unlisted peaks.
+
+        """,
+      stderr: slow_warning,
+    }
+  })
+}
+
 type Spans = Int where 1 <= it <= 40
 
 // The periods run from a quarter of the span to ten times it, so the rule goes both ways.
