@@ -2,8 +2,7 @@
 // since that has two eclipses, and only their different depths or shapes give it away.
 import parallel
 import ./correction { Corrected }
-import ./grid { Period }
-import ./light_curve
+import ./light_curve { Period }
 import ./phase { exact }
 import ./scatter
 

@@ -1,9 +1,7 @@
 // The measurements, folded on a period.
 import math
 import ./correction { Corrected }
-import ./grid { Period }
-import ./light_curve { Measurement }
-import ./periodogram
+import ./light_curve { Measurement, Period }
 import ./phase { Place, exact }
 
 const millionths_per_cycle = 1_000_000
@@ -98,7 +96,7 @@ pub fn Fold.bins(self, count: BinCount) -> List<List<Measurement>> {
 pub fn mean_of(bin: [Measurement]) -> Mean? {
   levels = bin.map(each => each.brightness)
   (least, greatest) = (try levels.min(), try levels.max())
-  weights = bin.map(each => periodogram.weight(each.uncertainty))
+  weights = bin.map(each => light_curve.weight(each.uncertainty))
 
   // With the heaviest as 1, a tiny brightness can't vanish when it's weighted.
   heaviest = try weights.max()

@@ -11,8 +11,6 @@ pub const max_cycles = 5_000_000
 // errors would choose among them.
 pub const max_spans = 100
 
-pub type Period = F64 where it > 0.0, "must be above zero"
-
 pub type Unsearchable = no_periods | too_many_cycles
 
 pub data Grid { first: F64, step: F64, size: Size }

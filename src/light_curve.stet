@@ -1,11 +1,13 @@
-// A file of brightness measurements.
+// Brightness measurements: reading a file of them, and what a search and a fold both ask about
+// them.
 import ./sheet { Column, Invalid, Row, Sheet }
 
 // These ranges are far wider than any real data, and keep sums of squares from overflowing.
 pub type Brightness = F64 where -1e25 <= it <= 1e25
 pub type Uncertainty = F64 where 1e-25 <= it <= 1e25
 
-// The time is in days.
+// Periods and times are in days.
+pub type Period = F64 where it > 0.0, "must be above zero"
 pub data Measurement { time: F64, brightness: Brightness, uncertainty: Uncertainty }
 
 // Where a file's times say that the light arrived. The name of the time column is the mark.
@@ -77,6 +79,28 @@ fn marked_frame(file: Sheet) -> Frame {
   fail Invalid {
     message: "the header needs a column named jd (uncorrected times) or bjd (corrected times)",
   }
+}
+
+pub fn weight(uncertainty: Uncertainty) -> F64 {
+  // Even the most uncertain measurement counts for something.
+  claim result > 0.0
+
+  1.0 / (uncertainty * uncertainty)
+}
+
+pub proof fn uncertain_never_counts_for_more(precise: Uncertainty, uncertain: Uncertainty) {
+  require uncertain >= precise
+
+  claim weight(uncertain) <= weight(precise)
+
+  prove uncertain * uncertain >= precise * precise
+}
+
+// The margin is there because two neighboring floats can round to the same weight.
+pub proof fn uncertain_counts_for_less(precise: Uncertainty, uncertain: Uncertainty) {
+  require uncertain >= precise * 1.000001
+
+  claim weight(uncertain) < weight(precise)
 }
 
 // Returns the different times, earliest first.

@@ -10,7 +10,7 @@ import ./ephemeris
 import ./fold { Fold }
 import ./fold_report { FoldReport }
 import ./grid
-import ./light_curve
+import ./light_curve { Period }
 import ./periodogram { Series }
 import ./phase
 import ./repeats
@@ -41,8 +41,8 @@ type Command =
 type Files = List<cli.File> where it.size > 0
 
 data Search {
-  min_period: grid.Period = 0.05,  // the shortest period to try
-  max_period: grid.Period?,  // the longest period to try (default: the span of the measurements)
+  min_period: Period = 0.05,  // the shortest period to try
+  max_period: Period?,  // the longest period to try (default: the span of the measurements)
   top: candidates.Count = 5,  // how many candidates to list
   min_rhythm: aliases.Threshold = 0.3,  // how strong a rhythm has to be to flag aliases, up to 1
 }
@@ -56,7 +56,7 @@ Search is cli.Cli {
 }
 
 data Folding {
-  period: grid.Period,  // the period to fold on
+  period: Period,  // the period to fold on
   epoch: F64?,  // a corrected time at which the phase is 0 (default: the earliest)
   bins: fold.BinCount = 20,  // how many equal parts to split the phases into, from 2 to 200
   csv: Bool,  // print each measurement with its cycle and phase, in place of the report

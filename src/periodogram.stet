@@ -4,7 +4,7 @@ import math
 import parallel
 import ./correction { Corrected }
 import ./grid { Grid }
-import ./light_curve { Brightness, Measurement, Uncertainty }
+import ./light_curve { Brightness, Measurement, weight }
 import ./sums { Point, Sums }
 
 // A wave and a constant have three unknowns, so they fit any three times at every frequency.
@@ -48,28 +48,6 @@ pub type Series {
   scale: F64,
   variance: F64,
   noise_floor: F64,
-}
-
-pub fn weight(uncertainty: Uncertainty) -> F64 {
-  // Even the most uncertain measurement counts for something.
-  claim result > 0.0
-
-  1.0 / (uncertainty * uncertainty)
-}
-
-pub proof fn uncertain_never_counts_for_more(precise: Uncertainty, uncertain: Uncertainty) {
-  require uncertain >= precise
-
-  claim weight(uncertain) <= weight(precise)
-
-  prove uncertain * uncertain >= precise * precise
-}
-
-// The margin is there because two neighboring floats can round to the same weight.
-pub proof fn uncertain_counts_for_less(precise: Uncertainty, uncertain: Uncertainty) {
-  require uncertain >= precise * 1.000001
-
-  claim weight(uncertain) < weight(precise)
 }
 
 pub fn Series.new(corrected: Corrected) -> Series {

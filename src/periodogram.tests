@@ -1,4 +1,5 @@
 import random
+import ./light_curve { Uncertainty }
 import ./samples { first_day, model_power, random_times, series_of, wave, with_noise }
 
 test "a pure wave has a power of 1 at its own frequency, and its own amplitude" {

@@ -1,7 +1,7 @@
 // Works out where a time falls in a period. It's done exactly, on the numbers' decimal digits. In
 // floats, 2460000.3 is just under three periods of 0.1 after 2460000, which is the wrong cycle.
 import big { Integer }
-import ./grid { Period }
+import ./light_curve { Period }
 
 pub const max_cycles = 1_000_000_000
 

@@ -2,7 +2,6 @@
 // weighted least-squares fit of a constant and six sine waves, with 1 to 6 cycles in the period.
 import math { tau }
 import ./light_curve { Measurement }
-import ./periodogram
 
 const waves = 6
 
@@ -71,7 +70,7 @@ fn terms_at(angles: [F64]) -> List<Column> {
 
 // A column that's multiplied by these has its weighted root mean square as its length.
 fn root_weight_shares(measurements: [Measurement]) -> Column {
-  weights = measurements.map(each => periodogram.weight(each.uncertainty))
+  weights = measurements.map(each => light_curve.weight(each.uncertainty))
   total = math.sum(weights)
   weights.map(weight => (weight / total).sqrt())
 }
