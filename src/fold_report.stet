@@ -2,8 +2,8 @@
 import unicode
 import ./doubling { Scatters, Verdict }
 import ./fold { Fold, Mean }
+import ./layout { rounded }
 import ./light_curve { Measurement }
-import ./report { rounded }
 
 const max_dots = 40.0
 
@@ -13,9 +13,7 @@ pub fn FoldReport.text(self) -> Text { "{@summary()}\n{@curve()}\n{@advice()}\n"
 
 fn FoldReport.summary(self) -> Text {
   all = @folded.corrected.measurements
-  times = light_curve.distinct_times(all)
-  span = times[times.size - 1] - times[0]
-  "Measurements: {all.size.with_commas()} over {rounded(span, 6)} days\n"
+  layout.measurements_line(all.size, light_curve.span(all))
     + "Period:       {rounded(@folded.period, 8)} days\n"
     + "Epoch:        {@folded.epoch.to_fixed(6)} (bjd)\n"
 }

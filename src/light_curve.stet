@@ -111,10 +111,15 @@ pub fn distinct_times(measurements: [Measurement]) -> List<F64> {
   times
 }
 
-// The greatest brightness minus the least.
+// The days from the first measurement to the last.
+pub fn span(measurements: [Measurement]) -> F64 { spread(measurements.map(each => each.time)) }
+
 pub fn brightness_range(measurements: [Measurement]) -> F64 {
-  brightnesses = measurements.map(each => each.brightness)
-  (some(least), some(greatest)) =
-    (brightnesses.min(), brightnesses.max()) else panic("there are measurements")
+  spread(measurements.map(each => each.brightness))
+}
+
+// The greatest value minus the least.
+fn spread(values: [F64]) -> F64 {
+  (some(least), some(greatest)) = (values.min(), values.max()) else panic("there are measurements")
   greatest - least
 }

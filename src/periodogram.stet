@@ -65,8 +65,7 @@ pub fn Series.new(corrected: Corrected) -> Series {
   claim if succeeds { 0.0 < result.scale <= 1e26 }
 
   all = corrected.measurements
-  times = light_curve.distinct_times(all)
-  if times.size < min_distinct_times { fail Unusable.too_few_times }
+  if light_curve.distinct_times(all).size < min_distinct_times { fail Unusable.too_few_times }
 
   origin = all.min_by(each => each.uncertainty) else panic("there are measurements")
   scale = farthest_from(origin.brightness, all)
@@ -86,7 +85,7 @@ pub fn Series.new(corrected: Corrected) -> Series {
 
   Series {
     points,
-    span: times[times.size - 1] - times[0],
+    span: light_curve.span(all),
     brightness_range: light_curve.brightness_range(all),
     total_weight,
     origin,

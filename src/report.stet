@@ -1,10 +1,10 @@
-// Lays out the results for a person to read.
-import printf
+// Lays out a search's results for a person to read.
 import unicode
 import ./aliases { Alias }
 import ./candidates { Candidate }
 import ./doubling { Verdict }
 import ./grid { Grid }
+import ./layout { rounded }
 import ./periodogram { Series }
 
 // An alias's position may be past the end of `candidates`, and is then that of an unlisted peak.
@@ -22,7 +22,7 @@ pub fn Report.text(self) -> Text {
 
 fn Report.summary(self) -> Text {
   (shortest, longest) = (1.0 / @trials.last(), 1.0 / @trials.first)
-  "Measurements: {@series.points.size.with_commas()} over {rounded(@series.span, 6)} days\n"
+  layout.measurements_line(@series.points.size, @series.span)
     + "Searched:     periods from {rounded(shortest, 6)} to {rounded(longest, 6)} days, "
     + "at {@trials.size.with_commas()} frequencies\n"
 }
@@ -99,7 +99,3 @@ fn Report.edge_note(self) -> Text {
 }
 
 fn rank(index: Int) -> Text { "#{index + 1}" }
-
-pub fn rounded(number: F64, significant_digits: Int) -> Text {
-  printf.format_double(number, 'g', significant_digits)
-}
