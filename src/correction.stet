@@ -92,12 +92,20 @@ pub spec fn is_in_dates(time: F64, from: F64?, to: F64?) -> Bool {
   (if from is some(first) { first <= time }) and (if to is some(last) { time <= last })
 }
 
-// Writes a file that's marked as corrected, with enough digits to read back exactly.
+// Writes a file that's marked as corrected.
 pub fn Corrected.to_csv(self) -> Text {
-  var text = "{light_curve.Frame.barycenter.column},brightness,uncertainty\n"
+  var text = "{csv_header}\n"
   for each in @measurements {
-    text.add("{each.time},{each.brightness},{each.uncertainty}\n")
+    add_csv_cells(edit text, each)
+    text.add("\n")
   }
 
   text
+}
+
+pub const csv_header: Text = "{light_curve.Frame.barycenter.column},brightness,uncertainty"
+
+// Adds the cells that go under `csv_header`, with enough digits to read back exactly.
+pub fn add_csv_cells(edit text: Text, measurement: Measurement) {
+  text.add("{measurement.time},{measurement.brightness},{measurement.uncertainty}")
 }

@@ -53,14 +53,13 @@ fn Fold.place(self, time: F64, parts: Int) -> Place {
 
 // Writes the lines that `correct` does, with the cycle and the phase added.
 pub fn Fold.to_csv(self) -> Text {
-  corrected = @corrected.to_csv()
-  lines = corrected.lines()
-  var text = "{lines[0]},cycle,phase\n"
-  for i, each in @corrected.measurements {
+  var text = "{correction.csv_header},cycle,phase\n"
+  for each in @corrected.measurements {
     // Halves of a millionth are enough to round by. A phase of 1 would belong to the next cycle.
     place = @place(each.time, 2 * millionths_per_cycle)
     millionths = min(place.part.ceil_div(2), millionths_per_cycle - 1)
-    text.add("{lines[i + 1]},{place.cycle},0.{millionths.zero_pad(6)}\n")
+    correction.add_csv_cells(edit text, each)
+    text.add(",{place.cycle},0.{millionths.zero_pad(6)}\n")
   }
 
   text
