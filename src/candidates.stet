@@ -1,14 +1,10 @@
 // Finds the periodogram's highest peaks, and ranks them.
 import parallel
-import ./grid { Grid }
+import ./grid { Grid, peak_reach }
 import ./periodogram { Series }
 import ./zoom { Top }
 
 pub type Count = Int where it >= 1, "must be at least 1"
-
-// A peak has to top this many steps of the grid on each side. So a bump on its flank isn't another,
-// and nor is the far side of the notch that an exact schedule cuts where it hides half of a wave.
-const peak_reach = 2.0
 
 // A top is within two steps of its peak on the grid. So two peaks that are over this many steps
 // apart can't be merged, with each other or with the same third one.

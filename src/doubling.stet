@@ -7,7 +7,7 @@ import ./phase { exact }
 import ./scatter
 
 pub const min_times = 30
-const min_periods = 4
+pub const min_periods = 4
 
 // The doubled period's scatter has to be under this share of the period's own.
 const better_share = 0.8

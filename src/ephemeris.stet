@@ -20,7 +20,7 @@ const z_per_y = 0.4335
 const max_z_error = 0.01
 
 // This keeps a row that's written exactly at a limit from being rounded past it.
-const rounding = 1e-14
+const orbit_tolerance = 1e-14
 
 pub data Row { time: Date, x: Coordinate, y: Coordinate, z: Coordinate }
 
@@ -64,8 +64,8 @@ pub fn Ephemeris.looks_like_earth(self) -> Bool { @rows.all(row => is_near_orbit
 
 fn is_near_orbit(row: Row) -> Bool {
   distance = (row.x * row.x + row.y * row.y + row.z * row.z).sqrt()
-  min_distance - rounding <= distance <= max_distance + rounding
-    and (row.z - z_per_y * row.y).abs() <= max_z_error + rounding
+  min_distance - orbit_tolerance <= distance <= max_distance + orbit_tolerance
+    and (row.z - z_per_y * row.y).abs() <= max_z_error + orbit_tolerance
 }
 
 pub fn Ephemeris.first_time(self) -> F64 { @rows[0].time }

@@ -7,6 +7,9 @@ import ./light_curve { Measurement }
 
 const max_dots = 40.0
 
+// How a small number is written in a sentence.
+const in_words = ["zero", "one", "two", "three", "four", "five", "six", "seven", "eight", "nine"]
+
 pub data FoldReport { folded: Fold, bins: List<List<Measurement>>, doubling: Verdict }
 
 pub fn FoldReport.text(self) -> Text { "{@summary()}\n{@curve()}\n{@advice()}\n" }
@@ -48,7 +51,8 @@ fn marker(brightness: F64, least: F64, greatest: F64) -> Text {
 fn FoldReport.advice(self) -> Text {
   match @doubling {
     :not_tried => "Twice this period wasn't tried: "
-      + "that needs {doubling.min_times} different times, over four periods or more."
+      + "that needs {doubling.min_times} different times, "
+      + "over {in_words[doubling.min_periods]} periods or more."
     :better(scatters) => "Twice this period fits better ({compare(scatters)}). "
       + "Try --period {rounded(2.0 * @folded.period, 8)}."
     :not_better(scatters) => "Twice this period isn't clearly better ({compare(scatters)})."

@@ -3,9 +3,14 @@
 // A peak is about one cycle over the span of the measurements wide, so this many steps fit in it.
 const steps_per_peak = 10.0
 
+// What's within this many steps of a top, which is at most 0.2/span, is part of the same peak. So a
+// bump on its flank isn't another, and nor is the far side of the notch that an exact schedule cuts
+// where it hides half of a wave.
+pub const peak_reach = 2.0
+
 // The most times that the shortest period may fit in the span. That's a century of a ten-minute
 // period, and a grid of 50 million frequencies. Far more usually means a mistyped time.
-pub const max_cycles = 5_000_000
+pub const max_cycles_in_span = 5_000_000
 
 // The longest period, in spans. Longer waves all look like the same parabola, so only rounding
 // errors would choose among them.
@@ -49,7 +54,7 @@ pub fn for_periods(shortest: F64, longest: F64, span: F64) -> Grid {
   end = min(longest, longest_period(span))
   if end <= shortest { fail Unsearchable.no_periods }
   (low, high) = (1.0 / end, 1.0 / shortest)
-  if high * span > F64(max_cycles) { fail Unsearchable.too_many_cycles }
+  if high * span > F64(max_cycles_in_span) { fail Unsearchable.too_many_cycles }
   steps =
     ((high - low) * span * steps_per_peak).ceil().to_int() else panic("the cycles are limited")
   between(low, high, max(steps, 1))

@@ -249,9 +249,9 @@ fn explain_unusable(reason: periodogram.Unusable) -> Text {
 fn explain_unsearchable(reason: grid.Unsearchable, shortest: F64, span: F64) -> Text {
   match reason {
     :no_periods => "the measurements span only {span} days, so give a --min-period below that"
-    :too_many_cycles =>
-      "the measurements span {span} days, which is over {grid.max_cycles.with_commas()} periods of "
-        + "{shortest} days, so look for a mistyped time, or raise --min-period"
+    :too_many_cycles => "the measurements span {span} days, "
+      + "which is over {grid.max_cycles_in_span.with_commas()} periods of {shortest} days, "
+      + "so look for a mistyped time, or raise --min-period"
   }
 }
 
@@ -266,9 +266,9 @@ fn fold_curve(take corrected: Corrected, folding: Folding) -> Text {
 fn explain_unfoldable(reason: fold.Unfoldable, period: F64) -> Text {
   match reason {
     :no_measurements => "there are no measurements to fold"
-    :too_many_cycles(time) =>
-      "bjd {time} is over {phase.max_cycles.with_commas()} cycles of {period} days from the epoch, "
-        + "so look for a mistyped time, --epoch or --period"
+    :too_many_cycles(time) => "bjd {time} is over {phase.max_cycles_from_epoch.with_commas()} "
+      + "cycles of {period} days from the epoch, "
+      + "so look for a mistyped time, --epoch or --period"
   }
 }
 

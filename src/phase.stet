@@ -3,7 +3,7 @@
 import big { Integer }
 import ./light_curve { Period }
 
-pub const max_cycles = 1_000_000_000
+pub const max_cycles_from_epoch = 1_000_000_000
 
 // The number of periods from one time to another, as a fraction. Both of its numbers are in units
 // of ten to the power of `unit` days.
@@ -48,14 +48,14 @@ pub fn Periods.is_at_least(self, count: Int) -> Bool {
   @elapsed.compare(@period.mul_int(count)) >= 0
 }
 
-// Returns none if that's over `max_cycles` periods, forward or back.
+// Returns none if that's over `max_cycles_from_epoch` periods, forward or back.
 pub fn Periods.place(self, parts: Int) -> Place? {
   require parts >= 1
 
   claim (result is none) == (@elapsed.value().abs() > 1_000_000_000 * @period.value())
   claim if result is some(place) { place.holds(@elapsed.value(), @period.value(), parts) }
 
-  if @elapsed.abs().compare(@period.mul_int(max_cycles)) > 0 { return none }
+  if @elapsed.abs().compare(@period.mul_int(max_cycles_from_epoch)) > 0 { return none }
   division = @elapsed.mul_int(parts).div_rem_floor(@period) else panic("a period isn't 0")
   passed = division.quotient.to_int() else panic("the cycles are limited")
   Place { cycle: passed.floor_div(parts), part: passed.floor_mod(parts) }

@@ -12,9 +12,9 @@ pub data Rhythm { frequency: F64, strength: F64 }
 const steps_per_side = 10
 
 // A strength may be this far below a threshold and still reach it. Rounding errors are far smaller.
-const rounding = 5e-7
+const strength_tolerance = 5e-7
 
-pub fn Rhythm.reaches(self, threshold: F64) -> Bool { @strength >= threshold - rounding }
+pub fn Rhythm.reaches(self, threshold: F64) -> Bool { @strength >= threshold - strength_tolerance }
 
 // Returns the strongest rhythm near the frequency, or none if that's too slow for any. Anything
 // slower than one cycle over the whole span never repeats, so it isn't a rhythm. It only looks
@@ -50,7 +50,7 @@ fn reaching_between(series: Series, low: Rhythm, high: Rhythm, threshold: F64) -
   highest = max(low.strength, high.strength) + (pi * (gap * series.span)).powi(2) / 8.0
 
   // This allows for less rounding than `reaches`, so a small enough gap always ends the search.
-  may_reach = highest >= threshold - rounding / 2.0
+  may_reach = highest >= threshold - strength_tolerance / 2.0
   halfway = low.frequency + gap / 2.0
   if not (may_reach and low.frequency < halfway < high.frequency) { return none }
   middle = rhythm_at(series, halfway)

@@ -1,7 +1,7 @@
 // Looks between a grid's points, for the exact top of a peak and for peaks that the grid can miss.
 import parallel
 import ./ceiling { Ceiling }
-import ./grid { Grid }
+import ./grid { Grid, peak_reach }
 import ./periodogram { Series, Sweep }
 
 // Each zoom is 8 times finer than the last. Seven reach the last digit that the report shows.
@@ -22,12 +22,11 @@ const climb_reach = 2
 const min_brink_rounds = 2
 
 // Where the power levels off toward an end of the range, rounding errors make tops beside that end.
-// One that's within this many steps of it has to be higher by this much to count as its own.
-const edge_reach = 2.0
+// One that's within `peak_reach` of it has to be higher by this much to count as its own.
 const min_rise_over_edge = 1e-7
 
 // Two powers that are this close may differ only by their rounding errors.
-const rounding = 1e-8
+const power_tolerance = 1e-8
 
 // `power` is the highest that was seen on the way up.
 pub data Top { frequency: F64, power: F64, is_at_edge: Bool }
@@ -53,7 +52,7 @@ pub fn tops(series: Series, trials: Grid, sweep: Sweep, min_power: F64) -> List<
 fn edge_or(top: Top, trials: Grid, powers: [F64]) -> Top {
   if top.is_at_edge { return top }
   for end in [0, trials.size - 1] {
-    is_beside = (trials.position_of(top.frequency) - F64(end)).abs() <= edge_reach
+    is_beside = (trials.position_of(top.frequency) - F64(end)).abs() <= peak_reach
     if is_beside and top.power < powers[end] + min_rise_over_edge {
       return Top { frequency: trials.at(end), power: powers[end], is_at_edge: true }
     }
@@ -129,7 +128,7 @@ fn is_matched(series: Series, own: Top, found: [Top]) -> Bool {
   reach = grid.max_step(series.span)
   first = found.partition_point(top => top.frequency < own.frequency - reach)
   end = found.partition_point(top => top.frequency <= own.frequency + reach)
-  found[first..end].any(top => top.power >= own.power - rounding)
+  found[first..end].any(top => top.power >= own.power - power_tolerance)
 }
 
 fn has_dip_within(dips: [Int], position: F64, steps: F64) -> Bool {
@@ -179,7 +178,7 @@ fn highest_beside(powers: [F64], index: Int) -> Int {
 // A top can be so near a brink that rounding errors take a second fit there over it. Another place
 // on the path to it is then better.
 fn settle(series: Series, top: Top, path: [Top]) -> Top {
-  if series.fit(top.frequency).power >= top.power - rounding { return top }
+  if series.fit(top.frequency).power >= top.power - power_tolerance { return top }
   safest = path.max_by(each => series.fit(each.frequency).power) else panic("a path has a start")
   Top { ..safest, power: top.power }
 }
