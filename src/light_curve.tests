@@ -79,6 +79,17 @@ test "stray quotes can't hide a row whose cells are out of line, or aren't numbe
   expect refusal(start + "1,7,\"V,0.1\n{each("#", "")}N/A,<12,V\",0.5") == hidden
 }
 
+test "stray quotes are refused as they're read if a cell gives them away, and else after the CSV" {
+  hidden = "a quote isn't closed before a line that looks like another row"
+  start = "jd,brightness,note,uncertainty\n"
+  (by_cell, by_lines, unclosed) =
+    ("1,7,\"\n2,8,\",0.5\n", "1,7,\"V,0.1\nN/A,<12,V\",0.5\n", "3,9,\"")
+  expect refusal(start + by_cell + unclosed) == "line 2: {hidden}"
+  expect refusal(start + by_lines + by_cell) == "line 4: {hidden}"
+  expect refusal(start + by_lines + unclosed) == "line 4: a quote isn't closed"
+  expect refusal(start + "1,7\n" + by_lines) == "line 3: {hidden}"
+}
+
 test "a real note is accepted, though it has some of the looks of stray quotes" {
   note = each("\n", "\nhaze, moon\n", "haze,\n", "haze, moon, wind\n#2 was hidden", "a\n6.5, 7.1")
   expect parse("jd,note,brightness,uncertainty\n1,\"{note}\",7,0.1")
