@@ -16,7 +16,7 @@ pub table Frame | column: Str {
   barycenter    | "bjd"
 }
 
-// `skipped_lines` has the numbers of the lines that were taken for comments, but look like rows.
+// `skipped_lines` has the numbers of the comments that may have been measurements.
 pub data LightCurve { frame: Frame, measurements: List<Measurement>, skipped_lines: List<Int> = [] }
 
 pub fn parse(text: Str) -> LightCurve {

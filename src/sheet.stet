@@ -1,26 +1,21 @@
 // Reads the kind of file that both inputs are: CSV with a header row, and comment lines that begin
 // with "#". Columns are found by name, whatever its case, and the others are ignored.
+part stray_quotes
+
 import csv
-
-// A measurement has this many numbers, and a position has more.
-const min_numbers = 3
-
-// A line that begins with # is taken for a row that was cut short if it has this many numbers.
-const min_numbers_of_short_row = 2
-
-const cell_ends = ascii_set(",\n")
-const hidden_row = "a quote isn't closed before a line that looks like another row"
+import ./line_shape { begins_with_hash, cell_ends, is_whole_row, without_hash }
 
 // Says why a file can't be used, in words for the user.
 pub data Invalid { message: Text }
 
-// `skipped_lines` has the numbers of the comment lines below the header that look like rows.
+// `skipped_lines` has the numbers of the comments below the header that may have been rows.
 pub type Sheet {
   names: List<Text>,
   pub readonly rows: List<Row>,
   pub readonly skipped_lines: List<Int>,
 }
 
+// `line` and `last_line` count from 1, and only differ if a quoted cell runs over several lines.
 pub type Row { pub readonly line: Int, last_line: Int, cells: List<Text> }
 pub type Column { name: Text, index: Int }
 
@@ -34,7 +29,7 @@ pub fn parse(text: Str) -> Sheet {
   lines = text.lines()
   var (rows, comments) = read_rows(lines)
   if rows.is_empty() { fail Invalid { message: "there's no header row" } }
-  refuse_hidden_rows(lines, rows, rows[0].cells.size)
+  refuse_quotes_by_lines(lines, rows, rows[0].cells.size)
   header = rows.remove(0)
   names = header.cells.map(name => name.lower_ascii())
   for row in rows {
@@ -43,12 +38,8 @@ pub fn parse(text: Str) -> Sheet {
     }
   }
 
-  // A row that was commented out can't be told from one whose first cell is a label such as #12.
-  skipped_lines = comments.filter(line => {
-    comment = lines[line - 1]
-    line > header.line and (has_cells_of_row(comment, names.size) or is_short_row(comment))
-  })
-
+  skipped_lines =
+    comments.filter(line => line > header.line and is_skipped_row(lines[line - 1], names.size))
   Sheet { names, rows, skipped_lines }
 }
 
@@ -57,12 +48,12 @@ fn read_rows(lines: [Str]) -> (List<Row>, List<Int>) {
   var reader = csv.line_reader_with(csv.Options { comment: '#' })
   var rows = List<Row>(), comments = List<Int>()
   for i, line in lines {
-    if is_comment(line) and not reader.is_mid_row() { comments.push(i + 1) }
+    if begins_with_hash(line) and not reader.is_mid_row() { comments.push(i + 1) }
     match reader.add_line(if line.is_blank() { "" } else { line }) {
       :row => {
         cells = reader.row.map(cell => "{cell.trim()}")
         row = Row { line: reader.line, last_line: i + 1, cells }
-        if reader.row.any(cell => hides_row(cell, line)) { fail row.invalid(hidden_row) }
+        refuse_quotes_by_cell(row, reader.row, line)
         rows.push(row)
       }
       :need_input => {}
@@ -74,79 +65,11 @@ fn read_rows(lines: [Str]) -> (List<Row>, List<Int>) {
   (rows, comments)
 }
 
-// A quoted cell may run over several lines. So two stray quotes, such as ditto marks in a column of
-// notes, are valid CSV that turns the rows between them into text.
-fn refuse_hidden_rows(lines: [Str], rows: [Row], width: Int) {
-  require rows.size > 0
-
-  claim if succeeds {
-    lines.count(line => looks_like_row(line, width)) <= rows.size
-  }
-
-  var start = 0
-  for i, row in rows {
-    invariant 0 <= start <= lines.size and (if i == rows.size { start == lines.size })
-    invariant lines[..start].count(line => looks_like_row(line, width)) <= i
-
-    end = if rows.get(i + 1) is some(next) { next.line - 1 } else { lines.size }
-
-    // Inside a quoted cell, a # makes no comment, and nothing would count that line as skipped.
-    marked = lines[row.line..row.last_line].count(
-      line => is_comment(line) and has_cells_of_row(line.trim_prefix("#"), width)
-    )
-    if lines[start..end].count(line => looks_like_row(line, width)) + marked > 1 {
-      fail row.invalid(hidden_row)
-    }
-
-    start = end
-  }
+// A row that was commented out can't be told from one whose first cell is a label such as #12, so
+// either one is counted. A number behind the # only counts toward a cut row, which needs fewer.
+fn is_skipped_row(comment: Str, width: Int) -> Bool {
+  is_whole_row(comment, width) or line_shape.is_cut_row(comment)
 }
-
-// Between two stray quotes lie the end of one row and the start of another, however those look.
-// `last_line` is the one on which the cell's row ends.
-fn hides_row(cell: Str, last_line: Str) -> Bool {
-  if not cell.has('\n') { return false }
-  uncommented = cell.replace("\n#", "\n")
-  has_numbers_of_row(uncommented)
-    or cell.lines()[1..].any(line => is_comment(line) and is_short_row(line))
-    or (is_between_dittos(uncommented) and count_numbers(last_line) > 0)
-}
-
-// A ditto mark is a cell by itself, so a comma or the end of a line is on each side of it. A real
-// note may begin and end with a new line, though.
-fn is_between_dittos(cell: Str) -> Bool {
-  text = cell.trim_chars(" ")
-  (first, last) = (text[0], text[text.size - 1])
-  cell_ends.has(first) and cell_ends.has(last) and (first == ',' or last == ',')
-}
-
-// `width` is the number of cells in the header.
-fn looks_like_row(line: Str, width: Int) -> Bool {
-  not is_comment(line) and has_cells_of_row(line, width)
-}
-
-fn is_comment(line: Str) -> Bool { line.trim_prefix("\u{feff}").starts_with("#") }
-
-fn has_cells_of_row(line: Str, width: Int) -> Bool {
-  line.count(",") >= max(width - 1, 1) or has_numbers_of_row(line)
-}
-
-fn has_numbers_of_row(text: Str) -> Bool {
-  text.split_in(cell_ends).filter(cell => is_number(cell)).size >= min_numbers
-}
-
-fn is_short_row(comment: Str) -> Bool { count_numbers(comment) >= min_numbers_of_short_row }
-
-fn count_numbers(line: Str) -> Int {
-  cells_of(line.trim_prefix("#")).count(cell => is_number(cell))
-}
-
-// A comment needn't be valid CSV, and is then split at every comma.
-fn cells_of(line: Str) -> List<Text> {
-  csv.rows(line, ',').join([]) catch _ { line.split(',').map(cell => "{cell}") }
-}
-
-fn is_number(cell: Str) -> Bool { cell.trim().to_float() is not none }
 
 fn invalid_line(line: Int, reason: Str) -> Invalid { Invalid { message: "line {line}: {reason}" } }
 
