@@ -97,6 +97,10 @@ test "a real note is accepted, though it has some of the looks of stray quotes" 
   expect parse("jd,brightness,uncertainty,note\n1,7,0.1,\"\n# haze,\"").measurements.size == 1
 }
 
+test "a byte order mark inside a note is part of its text" {
+  expect parse("jd,brightness,uncertainty,note\n1,7,0.1,\"V\n\u{feff}#3,3\"").measurements.size == 1
+}
+
 test "a header that can't be used is refused" {
   expect refusal("# nothing\n") == "there's no header row"
   expect refusal("jd,brightness") == "the header has no column named uncertainty"

@@ -24,7 +24,8 @@ fn joins_rows(cell: Str, last_line: Str) -> Bool {
   unmarked = "{first_line}\n" + rest.split('\n').map(line => without_hash(line)).join("\n")
 
   // As a comment, such a line would be warned of, but in a cell it would be lost in silence.
-  has_skipped_row = rest.lines().any(line => begins_with_hash(line) and line_shape.is_cut_row(line))
+  has_skipped_row =
+    cell.lines()[1..].any(line => begins_with_hash(line) and line_shape.is_cut_row(line))
 
   line_shape.has_three_bare_numbers(unmarked)
     or has_skipped_row
