@@ -23,6 +23,10 @@ const max_bend_ratio = 3.5
 const fixed_error = 1e-9
 const error_per_cycle = 5e-14
 
+// These errors only hold for steps of up to `grid.max_step`. A search's own step can be just that
+// long, and then be rounded above it, so a step may be this many times as long.
+const max_step_ratio = 1.001
+
 // The weights of the barycentric formula for evenly spaced points, which are alternating binomials.
 const weights: List<F64> = alternating_binomials(window - 1)
 
@@ -38,7 +42,10 @@ pub data Ceiling { sweep: read Sweep, trials: Grid, span: F64 }
 // Returns false only if the power stays below `level` within `reach` steps of this position.
 pub fn Ceiling.may_reach(self, level: F64, index: Int, reach: Int) -> Bool {
   (first, end) = (index - reach - lead, index + reach + lead + 1)
-  if first < 0 or end > @trials.size or @trials.step > grid.max_step(@span) * 1.001 { return true }
+  has_enough_points = first >= 0 and end <= @trials.size
+  is_too_coarse = @trials.step > grid.max_step(@span) * max_step_ratio
+  if not has_enough_points or is_too_coarse { return true }
+
   excess = List.filled_by(end - first, i => {
     @sweep.visibilities[first + i] * (@sweep.powers[first + i] - level)
   })

@@ -31,6 +31,9 @@ pub data Fit { power: F64, amplitude: F64 }
 //   again. The power jumps where that changes, and a peak's top can be right at the jump.
 pub data Sweep { powers: List<F64>, visibilities: List<F64>, dips: List<Int>, brinks: List<Int> }
 
+// The dips and the brinks in one block of a sweep.
+data Marks { dips: List<Int> = [], brinks: List<Int> = [] }
+
 // How well the times show a wave. `visibility` is the product of its two parts' variances, and
 // `clearance` is the lesser of them over the floor, so that part is fitted if it's above 1.
 data Exposure { visibility: F64, clearance: F64 }
@@ -118,7 +121,7 @@ pub fn Series.fit(self, frequency: F64) -> Fit {
 
 pub fn Series.sweep(self, trials: Grid) -> Sweep {
   var powers = List.filled(trials.size, 0.0), visibilities = List.filled(trials.size, 0.0)
-  var marks = List.filled(trials.size.ceil_div(sums.block_size), (List<Int>(), List<Int>()))
+  var marks = List.filled(trials.size.ceil_div(sums.block_size), Marks {})
   parallel.each_index(marks.size, k => {
     marks[k] = @sweep_block(
       trials,
@@ -128,7 +131,7 @@ pub fn Series.sweep(self, trials: Grid) -> Sweep {
     )
   })
 
-  (dips, brinks) = (marks.flat_map(each => each.0), marks.flat_map(each => each.1))
+  (dips, brinks) = (marks.flat_map(each => each.dips), marks.flat_map(each => each.brinks))
   Sweep { powers, visibilities, dips, brinks }
 }
 
@@ -139,7 +142,7 @@ fn Series.sweep_block(
   start: Int,
   edit powers: [F64],
   edit visibilities: [F64],
-) -> (List<Int>, List<Int>) {
+) -> Marks {
   block = sums.add_up(@points, Grid { ..trials, first: trials.at(start), size: powers.size })
   var clearances = [0.0; sums.block_size]
   for i in 0..powers.size {
@@ -148,13 +151,13 @@ fn Series.sweep_block(
       (fit.power, exposure.visibility, exposure.clearance)
   }
 
-  var dips = List<Int>(), brinks = List<Int>()
+  var marks = Marks {}
   for i in 0..powers.size {
-    if is_dip(visibilities, i) { dips.push(start + i) }
-    if is_brink(clearances[..powers.size], i) { brinks.push(start + i) }
+    if is_dip(visibilities, i) { marks.dips.push(start + i) }
+    if is_brink(clearances[..powers.size], i) { marks.brinks.push(start + i) }
   }
 
-  (dips, brinks)
+  marks
 }
 
 // The clearance may rise above 1 just between two steps, by about as much as it changes in one.

@@ -1,4 +1,11 @@
 // Looks between a grid's points, for the exact top of a peak and for peaks that the grid can miss.
+//
+// Each look goes through all of the measurements again, so two tests pass over what can't make the
+// list, and a peak is only climbed if it passes both:
+// - `is_contender` is a rule of thumb that's cheap enough for every point of any grid. But it lets
+//   nearly every peak by if a few measurements have most of the weight.
+// - `Ceiling.may_reach` is a tight bound, even beside a dip. But it costs more, and needs many
+//   points on each side, so it lets everything by near a grid's ends and in nearly all finer views.
 import parallel
 import ./ceiling { Ceiling }
 import ./grid { Grid, peak_reach }
@@ -14,6 +21,10 @@ const contender_share = 0.9
 
 // The power can turn quickly up to this many steps from the bottom of a dip.
 const dip_reach = 3
+
+// A dip's finer view doesn't climb from its own two ends. So what it covers stops one of its own
+// steps short of `dip_reach`.
+const covered_reach = F64(dip_reach) - 1.0 / F64(zoom_factor)
 
 // A climb stays within this many steps of where it starts.
 const climb_reach = 2
@@ -34,18 +45,19 @@ pub data Top { frequency: F64, power: F64, is_at_edge: Bool }
 // A grid over all or part of the searched range, and which of the range's ends it has.
 data View { trials: Grid, has_first: Bool = true, has_last: Bool = true }
 
+// A search of one view for the tops that reach `min_power`. `sweep` is that of the view's grid, and
+// dips may be zoomed in on `rounds_left` more times.
+data Survey { series: read Series, view: View, sweep: read Sweep, min_power: F64, rounds_left: Int }
+
+// The positions of the dips that got a finer view, and the tops in those views. Both are in order
+// of frequency.
+data Dips { positions: List<Int>, tops: List<Top> }
+
 // Returns the tops that reach `min_power`, and some that don't. The same top may be found twice.
 // `sweep` is that of `trials`.
 pub fn tops(series: Series, trials: Grid, sweep: Sweep, min_power: F64) -> List<Top> {
-  whole = View { trials }
-  var found = survey(series, whole, sweep, min_power, zoom_rounds)
-
-  // A grid of just its two ends can't show a dip between them.
-  if trials.size == 2 {
-    found = with_higher(series, found, look_closer(series, whole, 0, min_power, zoom_rounds))
-  }
-
-  found.map(top => edge_or(top, trials, sweep.powers))
+  whole = Survey { series, view: View { trials }, sweep, min_power, rounds_left: zoom_rounds }
+  whole.tops().map(top => edge_or(top, trials, sweep.powers))
 }
 
 // Returns an end of the range in place of a top that can't be told from it.
@@ -61,45 +73,86 @@ fn edge_or(top: Top, trials: Grid, powers: [F64]) -> Top {
   top
 }
 
-// Climbs the view's peaks, and zooms in on its dips until they're wide enough for steps to follow.
-fn survey(series: Series, view: View, sweep: Sweep, min_power: F64, rounds: Int) -> List<Top> {
-  // Each closer look goes through all of the measurements again, so it's only taken where the power
-  // may reach `min_power`. If a few measurements have most of the weight, dips are everywhere.
-  limit = Ceiling { sweep, trials: view.trials, span: series.span }
-  dips =
-    parallel.filter(sweep.dips, dip => rounds > 0 and limit.may_reach(min_power, dip, dip_reach))
-  var narrow = parallel.map(dips, dip => look_closer(series, view, dip, min_power, rounds)).join([])
-  narrow.sort_by(top => top.frequency)
+// Looks into the dips, up the peaks and along the brinks, in that order. A later look leaves a top
+// to an earlier one that matches it, or else its last digits would depend on the list's length.
+fn Survey.tops(self) -> List<Top> {
+  dips = @look_into_dips()
+  on_peaks = @climb_peaks(dips)
+  found = @add_unmatched(on_peaks + dips.tops, @follow_brinks(dips))
 
-  // A peak or a top that's inside a dip's finer view is left to that view. If both kept it, its
-  // last digits would depend on whether the peak here was a contender. But that view has to have
-  // found it, since rounding errors can move a flat peak's top to the view's end.
+  // A dip shows against the points on both sides, so a grid of just its two ends may hide one.
+  if @view.trials.size == 2 { @add_unmatched(found, @look_closer(0)) } else { found }
+}
+
+// Zooms in on the dips until they're wide enough for steps to follow.
+fn Survey.look_into_dips(self) -> Dips {
+  positions = parallel.filter(@sweep.dips, dip => @rounds_left > 0 and @may_reach(dip, dip_reach))
+  var found = parallel.map(positions, dip => @look_closer(dip)).join([])
+  found.sort_by(top => top.frequency)
+  Dips { positions, tops: found }
+}
+
+fn Survey.look_closer(self, dip: Int) -> List<Top> {
+  view = @view.around(dip, dip_reach)
+  sweep = @series.sweep(view.trials)
+  Survey { ..self, view, sweep, rounds_left: @rounds_left - 1 }.tops()
+}
+
+// A peak that's left to a dip isn't climbed, and nor is a top kept if its climb ends in one.
+fn Survey.climb_peaks(self, dips: Dips) -> List<Top> {
   var peaks = List<Int>()
-  for i, power in sweep.powers {
-    if not (is_contender(sweep.powers, i, min_power) and grid.is_peak(sweep.powers, i, 1)) {
-      continue
+  for i, power in @sweep.powers {
+    if is_contender(@sweep.powers, i, @min_power)
+        and @view.has_peak_at(@sweep.powers, i)
+        and not @is_left_to(dips, @view.top_at(i, power), F64(i), 1.0) {
+      peaks.push(i)
     }
-
-    // At an end of the view, the slope may just go on rising.
-    is_enclosed = 0 < i < view.trials.size - 1 or view.is_at_edge(i)
-    is_taken =
-      has_dip_within(dips, F64(i), 1.0) and is_matched(series, view.top_at(i, power), narrow)
-    if is_enclosed and not is_taken { peaks.push(i) }
   }
 
-  peaks = parallel.filter(peaks, i => limit.may_reach(min_power, i, climb_reach))
-  inside = F64(dip_reach) - 1.0 / F64(zoom_factor)
-  var found = parallel.map(peaks, i => climb(series, view, sweep.powers, i))
+  peaks = parallel.filter(peaks, i => @may_reach(i, climb_reach))
+  var found = parallel.map(peaks, i => climb(@series, @view, @sweep.powers, i))
   found.retain(top => {
-    is_inside = has_dip_within(dips, view.trials.position_of(top.frequency), inside)
-    not (is_inside and is_matched(series, top, narrow))
+    not @is_left_to(dips, top, @view.trials.position_of(top.frequency), covered_reach)
   })
 
-  brinks = sweep.brinks.filter(
-    i => not has_dip_within(dips, F64(i), 1.0) and limit.may_reach(min_power, i, 1)
-  )
-  on_brinks = parallel.map(brinks, i => follow_brink(series, view, i, min_power))
-  with_higher(series, found + narrow, on_brinks.filter_map(top => top))
+  found
+}
+
+// A top that's within `steps` of a dip is left to the dip's finer view. But that view has to have
+// found it, since rounding errors can move a flat peak's top to the view's end.
+fn Survey.is_left_to(self, dips: Dips, top: Top, position: F64, steps: F64) -> Bool {
+  dips.has_one_within(position, steps) and @is_matched(top, dips.tops)
+}
+
+// A brink that's beside a dip is followed in the dip's finer view.
+fn Survey.follow_brinks(self, dips: Dips) -> List<Top> {
+  brinks = @sweep.brinks.filter(i => not dips.has_one_within(F64(i), 1.0) and @may_reach(i, 1))
+  parallel.map(brinks, i => follow_brink(@series, @view, i, @min_power)).filter_map(top => top)
+}
+
+fn Survey.add_unmatched(self, take found: List<Top>, others: [Top]) -> List<Top> {
+  found.sort_by(top => top.frequency)
+  unmatched = others.filter(top => not @is_matched(top, found))
+  found + unmatched
+}
+
+// Whether a top that was found is as high, and within a step of the whole range's grid. `found` has
+// to be in order of frequency.
+fn Survey.is_matched(self, own: Top, found: [Top]) -> Bool {
+  reach = grid.max_step(@series.span)
+  first = found.partition_point(top => top.frequency < own.frequency - reach)
+  end = found.partition_point(top => top.frequency <= own.frequency + reach)
+  found[first..end].any(top => top.power >= own.power - power_tolerance)
+}
+
+fn Survey.may_reach(self, index: Int, reach: Int) -> Bool {
+  limit = Ceiling { sweep: @sweep, trials: @view.trials, span: @series.span }
+  limit.may_reach(@min_power, index, reach)
+}
+
+fn Dips.has_one_within(self, position: F64, steps: F64) -> Bool {
+  next = @positions.get(@positions.partition_point(dip => F64(dip) < position - steps))
+  next is some(dip) and F64(dip) <= position + steps
 }
 
 // Whether a top beside this position could reach `min_power`. A steep peak can rise by as much as
@@ -108,32 +161,6 @@ fn is_contender(powers: [F64], index: Int, min_power: F64) -> Bool {
   own = powers[index]
   own >= contender_share * min_power
     or grid.around(powers, index, 1).any(other => own + (own - other) >= min_power)
-}
-
-fn look_closer(series: Series, view: View, dip: Int, min_power: F64, rounds: Int) -> List<Top> {
-  closer = view.around(dip, dip_reach)
-  survey(series, closer, series.sweep(closer.trials), min_power, rounds - 1)
-}
-
-// Adds those of `others` that aren't matched by a top that was found.
-fn with_higher(series: Series, take found: List<Top>, others: [Top]) -> List<Top> {
-  found.sort_by(top => top.frequency)
-  higher = others.filter(top => not is_matched(series, top, found))
-  found + higher
-}
-
-// Whether a top that was found is as high, and within a step of the whole range's grid. `found` has
-// to be in order of frequency.
-fn is_matched(series: Series, own: Top, found: [Top]) -> Bool {
-  reach = grid.max_step(series.span)
-  first = found.partition_point(top => top.frequency < own.frequency - reach)
-  end = found.partition_point(top => top.frequency <= own.frequency + reach)
-  found[first..end].any(top => top.power >= own.power - power_tolerance)
-}
-
-fn has_dip_within(dips: [Int], position: F64, steps: F64) -> Bool {
-  next = dips.get(dips.partition_point(dip => F64(dip) < position - steps))
-  next is some(dip) and F64(dip) <= position + steps
 }
 
 fn climb(series: Series, start: View, start_powers: [F64], index: Int) -> Top {
@@ -195,6 +222,11 @@ fn View.around(self, index: Int, reach: Int) -> View {
     has_first: @has_first and low == 0,
     has_last: @has_last and high == @trials.size - 1,
   }
+}
+
+// At an end of the view that isn't one of the range, the slope may just go on rising.
+fn View.has_peak_at(self, powers: [F64], index: Int) -> Bool {
+  grid.is_peak(powers, index, 1) and (0 < index < @trials.size - 1 or @is_at_edge(index))
 }
 
 fn View.is_at_edge(self, index: Int) -> Bool {
