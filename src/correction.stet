@@ -12,6 +12,16 @@ pub data Geometry { earth: Ephemeris, star: Vector }
 
 pub type Refusal = no_geometry | outside_table(time: F64, first: F64, last: F64)
 
+pub Refusal is Shown {
+  fn text(self) -> Text {
+    match self {
+      :no_geometry => "its times aren't marked as corrected, so give --earth, --ra and --dec"
+      :outside_table(time, first, last) =>
+        "jd {time} is outside the table of Earth's positions, which runs from {first} to {last}"
+    }
+  }
+}
+
 // Measurements with barycentric times. `add` is the only way in, and it takes a LightCurve and not
 // a Corrected, so code that asks for one of these can't be given times that skipped the correction.
 pub type Corrected { pub readonly measurements: List<Measurement> }

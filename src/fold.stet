@@ -8,7 +8,18 @@ const millionths_per_cycle = 1_000_000
 
 pub type BinCount = Int where 2 <= it <= 200, "must be from 2 to 200"
 
-pub type Unfoldable = no_measurements | too_many_cycles(time: F64)
+pub type Unfoldable = no_measurements | too_far_from_epoch(time: F64, period: F64)
+
+pub Unfoldable is Shown {
+  fn text(self) -> Text {
+    match self {
+      :no_measurements => "there are no measurements to fold"
+      :too_far_from_epoch(time, period) => "bjd {time} is over "
+        + "{phase.max_cycles_from_epoch.with_commas()} cycles of {period} days from the epoch, "
+        + "so look for a mistyped time, --epoch or --period"
+    }
+  }
+}
 
 // The epoch is a corrected time at which the phase is 0.
 pub type Fold {
@@ -46,7 +57,7 @@ fn Fold.place(self, time: F64, parts: Int) -> Place {
   }
 
   place = phase.periods_between(@epoch, time, @period).place(parts)
-    else fail Unfoldable.too_many_cycles(time)
+    else fail Unfoldable.too_far_from_epoch(time, @period)
   proof phase.just_one_part_holds_a_phase(place, exact(time) - exact(@epoch), exact(@period), parts)
   place
 }

@@ -12,7 +12,7 @@ test "phase 0 is at the earliest time, wherever that's listed, unless there's an
 test "it takes a measurement, and none may be over a billion periods from the epoch" {
   expect Fold.new(at_times([]), 2.0, each(none, some(1.0))) fails :no_measurements
   expect Fold.new(at_times([0.0, 2e9]), 2.0, none).bins(2).map(bin => bin.size) == [2, 0]
-  expect Fold.new(at_times([0.0, 3e9, 1.0]), 2.0, none).bins(2) fails :too_many_cycles(_)
+  expect Fold.new(at_times([0.0, 3e9, 1.0]), 2.0, none).bins(2) fails :too_far_from_epoch(_, _)
 }
 
 test "a phase is rounded to six decimals, but never up to 1" {

@@ -10,13 +10,25 @@ pub const peak_reach = 2.0
 
 // The most times that the shortest period may fit in the span. That's a century of a ten-minute
 // period, and a grid of 50 million frequencies. Far more usually means a mistyped time.
-pub const max_cycles_in_span = 5_000_000
+const max_cycles_in_span = 5_000_000
 
 // The longest period, in spans. Longer waves all look like the same parabola, so only rounding
 // errors would choose among them.
 pub const max_spans = 100
 
-pub type Unsearchable = no_periods | too_many_cycles
+pub type Unsearchable = no_periods(span: F64) | too_many_cycles(span: F64, shortest: F64)
+
+pub Unsearchable is Shown {
+  fn text(self) -> Text {
+    match self {
+      :no_periods(span) =>
+        "the measurements span only {span} days, so give a --min-period below that"
+      :too_many_cycles(span, shortest) => "the measurements span {span} days, "
+        + "which is over {max_cycles_in_span.with_commas()} periods of {shortest} days, "
+        + "so look for a mistyped time, or raise --min-period"
+    }
+  }
+}
 
 pub data Grid { first: F64, step: F64, size: Size }
 
@@ -52,9 +64,9 @@ pub fn longest_period(span: F64) -> F64 { F64(max_spans) * span }
 // `longest_period`, if that's below `longest`.
 pub fn for_periods(shortest: F64, longest: F64, span: F64) -> Grid {
   end = min(longest, longest_period(span))
-  if end <= shortest { fail Unsearchable.no_periods }
+  if end <= shortest { fail Unsearchable.no_periods(span) }
   (low, high) = (1.0 / end, 1.0 / shortest)
-  if high * span > F64(max_cycles_in_span) { fail Unsearchable.too_many_cycles }
+  if high * span > F64(max_cycles_in_span) { fail Unsearchable.too_many_cycles(span, shortest) }
   steps =
     ((high - low) * span * steps_per_peak).ceil().to_int() else panic("the cycles are limited")
   between(low, high, max(steps, 1))
@@ -67,11 +79,11 @@ test "a grid runs from the longest period to the shortest, in ten steps for each
 
 test "a grid stops at a hundred times the span" {
   expect for_periods(0.5, each(200.0, 201.0, 1e300), span: 2.0).first == 0.005
-  expect for_periods(200.0, 300.0, span: 2.0) fails :no_periods
+  expect for_periods(200.0, 300.0, span: 2.0) fails :no_periods(_)
 }
 
 test "a range that's empty or far too fine is refused" {
-  expect for_periods(2.0, each(1.0, 2.0), span: 100.0) fails :no_periods
-  expect for_periods(each(1e-5, 1e-320), 1.0, span: 100.0) fails :too_many_cycles
-  expect for_periods(1.0, 2.0, span: F64.infinity()) fails :too_many_cycles
+  expect for_periods(2.0, each(1.0, 2.0), span: 100.0) fails :no_periods(_)
+  expect for_periods(each(1e-5, 1e-320), 1.0, span: 100.0) fails :too_many_cycles(_, _)
+  expect for_periods(1.0, 2.0, span: F64.infinity()) fails :too_many_cycles(_, _)
 }

@@ -12,7 +12,6 @@ import ./fold_report { FoldReport }
 import ./grid
 import ./light_curve { Period }
 import ./periodogram { Series }
-import ./phase
 import ./repeats
 import ./report { Report }
 import ./sky
@@ -39,6 +38,12 @@ type Command =
   | correct(files: Files)        // print the measurements with corrected times, and marked as such
 
 type Files = List<cli.File> where it.size > 0
+
+fn Command.files(self) -> Files {
+  match self {
+    :find(files, _) | :fold(files, _) | :correct(files) => files
+  }
+}
 
 data Search {
   min_period: Period = 0.05,  // the shortest period to try
@@ -73,10 +78,12 @@ Options is cli.Cli {
   command as "COMMAND"
 }
 
-// The failure for input that was read, but can't be used.
-data Refused { message: Text }
+// The failure for a file that was read, but can't be used.
+data RefusedFile { message: Text }
 
-fn refused(file: cli.File, reason: Str) -> Refused { Refused { message: "{file}: {reason}" } }
+fn refused(file: cli.File, reason: Str) -> RefusedFile {
+  RefusedFile { message: "{file}: {reason}" }
+}
 
 fn read_geometry(options: Options) -> Geometry? {
   file = try options.earth
@@ -109,7 +116,7 @@ fn read_corrected(files: [cli.File], geometry: Geometry?) -> Corrected {
   for file in files {
     text = io.read_text(file.path())
     curve = light_curve.parse(text) catch e { fail refused(file, e.message) }
-    corrected.add(curve, geometry) catch refusal { fail refused(file, explain_refusal(refusal)) }
+    corrected.add(curve, geometry) catch e { fail refused(file, "{e}") }
     warn_of_skipped_rows(file, curve.skipped_lines)
     if curve.frame is :earth and geometry is some(used) { warn_of_gaps(file, curve, used.earth) }
     warn_of_repeats(file, seen.add(corrected.measurements.last_items(curve.measurements.size)))
@@ -184,14 +191,6 @@ fn warn(message: Str) {
   Log.line("starperiod: warning: {system.unquoted_line(message)}")
 }
 
-fn explain_refusal(refusal: correction.Refusal) -> Text {
-  match refusal {
-    :no_geometry => "its times aren't marked as corrected, so give --earth, --ra and --dec"
-    :outside_table(time, first, last) =>
-      "jd {time} is outside the table of Earth's positions, which runs from {first} to {last}"
-  }
-}
-
 fn find_periods(corrected: Corrected, search: Search) -> Report {
   // All of the best five are compared, and all that are listed, at the user's own threshold.
   claim before candidates.find(_, _, count) { count >= 5 and count >= search.top }
@@ -215,12 +214,9 @@ fn find_periods(corrected: Corrected, search: Search) -> Report {
   // The warning of a slow star comes at most once, and never with --max-period.
   claim warn_of_slow_star.calls.size <= (if search.max_period is none { 1 } else { 0 })
 
-  series = Series.new(corrected) catch e { fail Refused { message: explain_unusable(e) } }
+  series = Series.new(corrected)
   (shortest, longest) = (search.min_period, search.max_period else series.span)
-  trials = grid.for_periods(shortest, longest, series.span) catch e {
-    fail Refused { message: explain_unsearchable(e, shortest, series.span) }
-  }
-
+  trials = grid.for_periods(shortest, longest, series.span)
   if longest > grid.longest_period(series.span) {
     warn("the search stops at {grid.max_spans} times the span, since longer periods all fit alike")
   }
@@ -238,38 +234,12 @@ fn find_periods(corrected: Corrected, search: Search) -> Report {
   Report { series, trials, candidates: listed, aliases: pairs, doublings }
 }
 
-fn explain_unusable(reason: periodogram.Unusable) -> Text {
-  match reason {
-    :too_few_times =>
-      "a period needs measurements at {periodogram.min_distinct_times} or more different times"
-    :constant_brightness => "the brightness never changes, so it has no period"
-  }
-}
-
-fn explain_unsearchable(reason: grid.Unsearchable, shortest: F64, span: F64) -> Text {
-  match reason {
-    :no_periods => "the measurements span only {span} days, so give a --min-period below that"
-    :too_many_cycles => "the measurements span {span} days, "
-      + "which is over {grid.max_cycles_in_span.with_commas()} periods of {shortest} days, "
-      + "so look for a mistyped time, or raise --min-period"
-  }
-}
-
 fn fold_curve(take corrected: Corrected, folding: Folding) -> Text {
   folded = Fold.new(corrected, folding.period, folding.epoch)
   if folding.csv { return folded.to_csv() }
   bins = folded.bins(folding.bins)
   verdict = doubling.try_each(folded.corrected, [folded.period])[0]
   FoldReport { folded, bins, doubling: verdict }.text()
-}
-
-fn explain_unfoldable(reason: fold.Unfoldable, period: F64) -> Text {
-  match reason {
-    :no_measurements => "there are no measurements to fold"
-    :too_many_cycles(time) => "bjd {time} is over {phase.max_cycles_from_epoch.with_commas()} "
-      + "cycles of {period} days from the epoch, "
-      + "so look for a mistyped time, --epoch or --period"
-  }
 }
 
 fn run(options: Options) -> Text {
@@ -288,16 +258,11 @@ fn run(options: Options) -> Text {
   }
 
   geometry = read_geometry(options)
-  (from, to) = (options.from, options.to)
+  corrected = read_between(options.command.files(), geometry, options.from, options.to)
   match options.command {
-    :find(files, search) => find_periods(read_between(files, geometry, from, to), search).text()
-    :fold(files, folding) => {
-      corrected = read_between(files, geometry, from, to)
-      fold_curve(corrected, folding) catch e {
-        fail Refused { message: explain_unfoldable(e, folding.period) }
-      }
-    }
-    :correct(files) => read_between(files, geometry, from, to).to_csv()
+    :find(_, search) => find_periods(corrected, search).text()
+    :fold(_, folding) => fold_curve(corrected, folding)
+    :correct(_) => corrected.to_csv()
   }
 }
 
@@ -310,7 +275,10 @@ fn main() -> u8 {
   options = cli.read<Options>("starperiod") catch e { return cli.report(e) }
   output = run(options) catch failure {
     return match failure {
-      Refused(e) => report_error(1, e.message)
+      RefusedFile(e) => report_error(1, e.message)
+      periodogram.Unusable(e) => report_error(1, "{e}")
+      grid.Unsearchable(e) => report_error(1, "{e}")
+      fold.Unfoldable(e) => report_error(1, "{e}")
       io.Error(e) => report_error(2, "{e}")
     }
   }

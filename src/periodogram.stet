@@ -8,7 +8,7 @@ import ./light_curve { Brightness, Measurement, weight }
 import ./sums { Point, Sums }
 
 // A wave and a constant have three unknowns, so they fit any three times at every frequency.
-pub const min_distinct_times = 4
+const min_distinct_times = 4
 
 // A wave that varies less than this across the measurements can't be told from rounding errors.
 const min_wave_variance = 1e-10
@@ -18,6 +18,16 @@ const min_wave_variance = 1e-10
 const min_dip_depth = 1.4
 
 pub type Unusable = too_few_times | constant_brightness
+
+pub Unusable is Shown {
+  fn text(self) -> Text {
+    match self {
+      :too_few_times =>
+        "a period needs measurements at {min_distinct_times} or more different times"
+      :constant_brightness => "the brightness never changes, so it has no period"
+    }
+  }
+}
 
 // `power` is the share of the weighted variance that the wave explains, from 0 to 1. `amplitude` is
 // half of the wave's range, in the units of the brightness.
