@@ -1,4 +1,4 @@
-// The command line, the files and the exit codes. No other module uses a port.
+// The command line, the files and the exit codes. Only `warnings` uses a port besides.
 import cli
 import io
 import system
@@ -15,6 +15,7 @@ import ./periodogram { Series }
 import ./repeats
 import ./report { Report }
 import ./sky
+import ./warnings
 
 // Finds likely periods in a variable star's brightness measurements.
 //
@@ -89,13 +90,7 @@ fn read_geometry(options: Options) -> Geometry? {
   file = try options.earth
   text = io.read_text(file.path())
   earth = ephemeris.parse(text) catch e { fail refused(file, e.message) }
-  if not earth.looks_like_earth() {
-    warn(
-      "{file}: these don't look like Earth's positions, "
-        + "which should be in astronomical units on equatorial axes"
-    )
-  }
-
+  if not earth.looks_like_earth() { warnings.odd_table(file) }
   Geometry { earth, star: sky.direction(try options.ra, try options.dec) }
 }
 
@@ -117,9 +112,12 @@ fn read_corrected(files: [cli.File], geometry: Geometry?) -> Corrected {
     text = io.read_text(file.path())
     curve = light_curve.parse(text) catch e { fail refused(file, e.message) }
     corrected.add(curve, geometry) catch e { fail refused(file, "{e}") }
-    warn_of_skipped_rows(file, curve.skipped_lines)
-    if curve.frame is :earth and geometry is some(used) { warn_of_gaps(file, curve, used.earth) }
-    warn_of_repeats(file, seen.add(corrected.measurements.last_items(curve.measurements.size)))
+    warnings.skipped_rows(file, curve.skipped_lines)
+    if curve.frame is :earth and geometry is some(used) {
+      warnings.wide_gap(file, used.earth.widest_gap(curve.measurements.map(each => each.time)))
+    }
+
+    warnings.repeats(file, seen.add(corrected.measurements.last_items(curve.measurements.size)))
   }
 
   corrected
@@ -139,7 +137,7 @@ fn read_between(files: [cli.File], geometry: Geometry?, from: F64?, to: F64?) ->
   // None goes missing without being counted for the warning.
   claim if succeeds {
     last read_corrected(_, _) returned all
-      and warn_of_left_out(
+      and warnings.left_out(
         all.measurements.size - result.measurements.size,
         all.measurements.size,
       ) called
@@ -148,47 +146,8 @@ fn read_between(files: [cli.File], geometry: Geometry?, from: F64?, to: F64?) ->
   var corrected = read_corrected(files, geometry)
   total = corrected.measurements.size
   corrected.keep_between(from, to)
-  warn_of_left_out(total - corrected.measurements.size, total)
+  warnings.left_out(total - corrected.measurements.size, total)
   corrected
-}
-
-fn warn_of_skipped_rows(file: cli.File, lines: [Int]) {
-  first = lines.first() else return
-  warn(
-    "{file}: skipped {lines.size.with_noun("row", "rows")} beginning with #, first at line {first}"
-  )
-}
-
-fn warn_of_gaps(file: cli.File, curve: light_curve.LightCurve, earth: ephemeris.Ephemeris) {
-  gap = earth.widest_gap(curve.measurements.map(each => each.time))
-  if gap <= ephemeris.max_accurate_gap { return }
-  warn(
-    "{file}: Earth's positions are up to {gap.to_fixed(1)} days apart at its times, "
-      + "so their corrections may be off by seconds or more"
-  )
-}
-
-fn warn_of_repeats(file: cli.File, count: Int) {
-  if count == 0 { return }
-  warn(
-    "{file}: {count.with_noun("measurement", "measurements")} seen before, "
-      + "with the same corrected time, brightness and uncertainty; each repeat is kept"
-  )
-}
-
-fn warn_of_left_out(count: Int, total: Int) {
-  if count == 0 { return }
-  warn(
-    "the dates left out {count.with_commas()} of {total.with_noun("measurement", "measurements")}"
-  )
-}
-
-fn warn_of_slow_star() {
-  warn("the period may be longer than the span of the measurements, so try a larger --max-period")
-}
-
-fn warn(message: Str) {
-  Log.line("starperiod: warning: {system.unquoted_line(message)}")
 }
 
 fn find_periods(corrected: Corrected, search: Search) -> Report {
@@ -212,14 +171,12 @@ fn find_periods(corrected: Corrected, search: Search) -> Report {
   }
 
   // The warning of a slow star comes at most once, and never with --max-period.
-  claim warn_of_slow_star.calls.size <= (if search.max_period is none { 1 } else { 0 })
+  claim warnings.slow_star.calls.size <= (if search.max_period is none { 1 } else { 0 })
 
   series = Series.new(corrected)
   (shortest, longest) = (search.min_period, search.max_period else series.span)
   trials = grid.for_periods(shortest, longest, series.span)
-  if longest > grid.longest_period(series.span) {
-    warn("the search stops at {grid.max_spans} times the span, since longer periods all fit alike")
-  }
+  if longest > grid.longest_period(series.span) { warnings.range_cut_short() }
 
   found = candidates.find(series, trials, max(search.top, aliases.min_compared))
   pairs = aliases.find(series, found, search.min_rhythm)
@@ -228,7 +185,7 @@ fn find_periods(corrected: Corrected, search: Search) -> Report {
   if search.max_period is none
       and found.first() is some(best)
       and candidates.may_be_slower(series, best) {
-    warn_of_slow_star()
+    warnings.slow_star()
   }
 
   Report { series, trials, candidates: listed, aliases: pairs, doublings }
