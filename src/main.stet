@@ -1,83 +1,21 @@
-// The command line, the files and the exit codes. Only `warnings` uses a port besides.
+// Reads the files, runs the command, prints its answer and chooses the exit code. The only other
+// module that uses a port is `warnings`.
 import cli
 import io
 import system
-import ./aliases
-import ./candidates
+import ./command_line { Folding, Options }
 import ./correction { Corrected, Geometry }
 import ./doubling
 import ./ephemeris
 import ./fold { Fold }
 import ./fold_report { FoldReport }
 import ./grid
-import ./light_curve { Period }
-import ./periodogram { Series }
+import ./light_curve
+import ./periodogram
 import ./repeats
-import ./report { Report }
+import ./search { find_periods }
 import ./sky
 import ./warnings
-
-// Finds likely periods in a variable star's brightness measurements.
-//
-// Each FILE is CSV with the columns jd, brightness and uncertainty. If its times are already
-// corrected to the barycenter, it has bjd in place of jd, and needs no --earth, --ra or --dec.
-data Options {
-  earth: cli.File?,  // Earth's barycentric positions: CSV with jd, x, y and z, in equatorial au
-  ra: sky.RightAscension?,  // the star's right ascension: degrees, or hours as in 19:25:27.9
-  dec: sky.Declination?,  // the star's declination: degrees, as in 42.784 or +42:47:04
-  from: F64?,  // use only the measurements whose corrected times are at or after this Julian date
-  to: F64?,  // use only the measurements whose corrected times are at or before this Julian date
-  command: Command,
-}
-  where (earth is none) == (ra is none) and (ra is none) == (dec is none),
-    "--earth, --ra and --dec have to be given together",
-    not (from is some(first) and to is some(last) and first > last), "--from can't be after --to"
-
-type Command =
-  | find(files: Files, Search)   // print the likeliest periods, and flag possible aliases
-  | fold(files: Files, Folding)  // print the mean brightness at each phase of a period
-  | correct(files: Files)        // print the measurements with corrected times, and marked as such
-
-type Files = List<cli.File> where it.size > 0
-
-fn Command.files(self) -> Files {
-  match self {
-    :find(files, _) | :fold(files, _) | :correct(files) => files
-  }
-}
-
-data Search {
-  min_period: Period = 0.05,  // the shortest period to try
-  max_period: Period?,  // the longest period to try (default: the span of the measurements)
-  top: candidates.Count = 5,  // how many candidates to list
-  min_rhythm: aliases.Threshold = 0.3,  // how strong a rhythm has to be to flag aliases, up to 1
-}
-  where max_period is none or (max_period is some(longest) and min_period < longest),
-    "--max-period has to be above --min-period"
-
-Search is cli.Cli {
-  min_period as "--min-period DAYS",
-  max_period as "--max-period DAYS",
-  min_rhythm as "--min-rhythm STRENGTH"
-}
-
-data Folding {
-  period: Period,  // the period to fold on
-  epoch: F64?,  // a corrected time at which the phase is 0 (default: the earliest)
-  bins: fold.BinCount = 20,  // how many equal parts to split the phases into, from 2 to 200
-  csv: Bool,  // print each measurement with its cycle and phase, in place of the report
-}
-
-Folding is cli.Cli { period as "--period DAYS", epoch as "--epoch BJD" }
-
-Options is cli.Cli {
-  earth as "--earth TABLE",
-  ra as "--ra RA",
-  dec as "--dec DEC",
-  from as "--from DATE",
-  to as "--to DATE",
-  command as "COMMAND"
-}
 
 // The failure for a file that was read, but can't be used.
 data RefusedFile { message: Text }
@@ -148,47 +86,6 @@ fn read_between(files: [cli.File], geometry: Geometry?, from: F64?, to: F64?) ->
   corrected.keep_between(from, to)
   warnings.left_out(total - corrected.measurements.size, total)
   corrected
-}
-
-fn find_periods(corrected: Corrected, search: Search) -> Report {
-  // All of the best five are compared, and all that are listed, at the user's own threshold.
-  claim before candidates.find(_, _, count) { count >= 5 and count >= search.top }
-  claim before aliases.find(_, compared, threshold) {
-    last candidates.find(_, _, _) returned best
-      and identical(compared, best)
-      and identical(threshold, search.min_rhythm)
-  }
-
-  // The report gets every pair that was found.
-  claim if succeeds {
-    last aliases.find(_, _, _) returned linked and identical(result.aliases, linked)
-  }
-
-  // Whatever twice their periods give, the candidates are listed as they were ranked.
-  claim if succeeds {
-    last candidates.find(_, _, _) returned ranked
-      and identical(result.candidates[..], ranked.first_items(search.top))
-  }
-
-  // The warning of a slow star comes at most once, and never with --max-period.
-  claim warnings.slow_star.calls.size <= (if search.max_period is none { 1 } else { 0 })
-
-  series = Series.new(corrected)
-  (shortest, longest) = (search.min_period, search.max_period else series.span)
-  trials = grid.for_periods(shortest, longest, series.span)
-  if longest > grid.longest_period(series.span) { warnings.range_cut_short() }
-
-  found = candidates.find(series, trials, max(search.top, aliases.min_compared))
-  pairs = aliases.find(series, found, search.min_rhythm)
-  listed = copy found.first_items(search.top)
-  doublings = doubling.try_each(corrected, listed.map(each => 1.0 / each.frequency))
-  if search.max_period is none
-      and found.first() is some(best)
-      and candidates.may_be_slower(series, best) {
-    warnings.slow_star()
-  }
-
-  Report { series, trials, candidates: listed, aliases: pairs, doublings }
 }
 
 fn fold_curve(take corrected: Corrected, folding: Folding) -> Text {
