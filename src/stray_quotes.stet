@@ -51,6 +51,8 @@ fn refuse_quotes_by_lines(lines: [Str], rows: [Row], width: Int) {
   var start = 0
   for i, row in rows {
     invariant 0 <= start <= lines.size and (if i == rows.size { start == lines.size })
+
+    // No earlier row has had more than one line that looks like a row.
     invariant lines[..start].count(line => looks_like_row(line, width)) <= i
 
     end = if rows.get(i + 1) is some(next) { next.line - 1 } else { lines.size }

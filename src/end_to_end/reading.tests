@@ -73,7 +73,8 @@ test "a # line is a comment unless it's below the header, with a row's commas or
     write_file(
       "star.csv",
       "# 2023,1,2,3\nbjd,brightness,uncertainty,note\n2460001.5,7.1,0.01,clear\n#2460002.5\n"
-        + "#\"2460003.5\",\"7.3\"\n# haze, then 2 clouds\n#N/A,N/A,N/A,cloud\n2460005.5,7.5,0.01,\n",
+        + "#\"2460003.5\",\"7.3\"\n# haze, then 2 clouds\n#N/A,N/A,N/A,cloud\n"
+        + "2460005.5,7.5,0.01,\n",
     )
     expect run_command("correct star.csv") == CommandResult {
       stdout: "bjd,brightness,uncertainty\n2460001.5,7.1,0.01\n2460005.5,7.5,0.01\n",
