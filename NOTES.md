@@ -1,7 +1,8 @@
 # Notes
 
 ## Open questions about the spec
-None.
+None. README.md's known limits give the cases where the program falls short of rule 7, and of the rule
+for rounding halves.
 
 ## Rules that must always hold
 1. Each of my timestamps is corrected exactly once: a file that's marked as corrected keeps its

@@ -1,11 +1,19 @@
 # starperiod
 
-Finds likely periods in a variable star's unevenly spaced brightness measurements. It corrects their
-times to the solar system's barycenter, ranks the peaks of a weighted Lomb-Scargle periodogram, and
-flags the candidates that may be echoes of the observing schedule. It also folds the measurements on
-a period, and says if twice that period fits better.
+Some stars brighten and fade on a cycle. starperiod is a terminal command that finds the likely periods
+of such a star from your unevenly spaced measurements of its brightness. It corrects their times to the
+barycenter, which is the solar system's center of mass, and ranks the periods by how well a sine wave
+fits at each (a weighted Lomb-Scargle periodogram). It flags the candidates that may be aliases, which
+are false peaks that echo your observing schedule. It can also fold the measurements on a period, to
+show the shape of one cycle, and it says if twice that period fits better.
 
-Build it with `stet build -o tmp/starperiod`, and try it on a made-up star whose period is 0.5668
+## Finding a period
+Build the program from the top of this project:
+
+    $ stet build -o tmp/starperiod
+
+Then give `find` your files of measurements, a table of Earth's positions and the star's direction.
+("Input", below, describes them.) The files in examples/ are of a made-up star whose period is 0.5668
 days:
 
     $ tmp/starperiod find examples/nights.csv examples/archive.csv --top 3 \
@@ -23,6 +31,8 @@ days:
       #1 and #3 differ by about 1 cycles/day, a 1-day rhythm of strength 0.93
       #2 and #3 differ by about 2 cycles/day, a 0.5-day rhythm of strength 0.75
     Use --top 5 to see the unlisted peaks.
+
+The first candidate is the real period, and the other two are its aliases on a nightly schedule.
 
 **Power** is the share of the weighted variation that a sine wave explains, from 0 to 1. Even pure
 noise has a best candidate, so be wary of a low one. **Amplitude** is half of the wave's range. A
@@ -56,14 +66,36 @@ than the span, and to try a larger `--max-period`. The report stays the same. On
 this: **the warning can miss a slow star, and can come for one whose period really is near a day.** With
 `--max-period`, it never comes.
 
+## Input
+Files are CSV with a header row. Lines that begin with `#`, and other columns, are ignored. You get
+a warning if such a line looks like a measurement, so put a label such as `"#12"` in quotes. It looks
+like one if it's below a measurement file's header, and has as many commas as the header, three numbers
+between its commas or, without its `#`, two or more cells that are numbers. **Any other is a comment,
+and gets no warning,** even a row that was cut short after one number.
+
+- **Measurements** have the columns `jd`, `brightness` and `uncertainty`. If the times are already
+  corrected, name their column `bjd` in place of `jd`. That name is the only mark, and such a file
+  needs no table or direction. Several files are searched together, so they have to share one scale
+  of brightness, which may be magnitudes or fluxes. A measurement that exactly repeats an earlier
+  one, as when you name a file and its own corrected copy, counts again, and you get a warning.
+- **Earth's positions** (`--earth`) have the columns `jd`, `x`, `y` and `z`, in order of time. They're
+  measured from the barycenter in astronomical units, on equatorial (ICRF) axes and *not* ecliptic
+  ones. They're interpolated linearly, which with a row for each day is good to 0.02 seconds. You
+  get a warning if any row is under 0.95 or over 1.05 au from the barycenter, or has z more than 0.01
+  from 0.4335 × y, but the table is still used. **One that passes can still be wrong,** as it is if
+  its dates are off, its signs are all flipped, it's measured from the Sun, or it's on ecliptic axes
+  and only covers a day or two at an equinox.
+- **The star's direction** is `--ra` in degrees or as hours:minutes:seconds, and `--dec` in degrees or
+  as degrees:minutes:seconds.
+
+Time scales such as UTC and TDB aren't converted, so use the same one in all the files.
+
+## Correcting the times
 To see the corrected times, or keep them, use `correct`. Its output is marked as corrected:
 
     $ tmp/starperiod correct examples/nights.csv \
         --earth examples/earth.csv --ra 19:25:27.9 --dec +42:47:04 > tmp/corrected.csv
     $ tmp/starperiod find tmp/corrected.csv
-
-The exit code is 1 if the data is refused, 2 for a wrong option or a file that can't be read, and 3
-if the output couldn't be written. Warnings go to standard error, and leave the exit code at 0.
 
 ## Folding
 To check a candidate, fold the measurements on it. `fold` reads, corrects, refuses and warns just as
@@ -98,7 +130,6 @@ uncertainty. More dots mean a greater number, which in magnitudes is a fainter s
 | `--csv` | | print the rows of `correct`, with `cycle` and `phase` added, in place of the report |
 
 A fold is refused if there are no measurements, or a time is over a billion periods from the epoch.
-Two million measurements take about 5 seconds and 450 MB.
 
 ### Twice the period
 A sine wave finds half of an eclipsing binary's period. So `fold` tries twice its period, and `find`
@@ -130,100 +161,114 @@ the dates. If any are left out, one warning counts them, even if too few remain 
 `jd`, so choose dates between nights. **The whole files are still read and corrected.** So the table
 has to cover every `jd`, and a row outside the dates is refused or warned of as it is without them.
 
-## Input
-Files are CSV with a header row. Lines that begin with `#`, and other columns, are ignored. You get
-a warning if such a line looks like a measurement, so put a label such as `"#12"` in quotes. It looks
-like one if it's below a measurement file's header, and has as many commas as the header or, without
-its `#`, two or more cells that are numbers. **Any other is a comment, and gets no warning,** even a
-row that was cut short after one number.
+## Exit codes
+The exit code is 1 if the data is refused, 2 for a wrong option or a file that can't be read, and 3
+if the output couldn't be written. Warnings go to standard error, and leave the exit code at 0.
 
-- **Measurements** have the columns `jd`, `brightness` and `uncertainty`. If the times are already
-  corrected, name their column `bjd` in place of `jd`. That name is the only mark, and such a file
-  needs no table or direction. Several files are searched together, so they have to share one scale
-  of brightness, which may be magnitudes or fluxes. A measurement that exactly repeats an earlier
-  one, as when you name a file and its own corrected copy, counts again, and you get a warning.
-- **Earth's positions** (`--earth`) have the columns `jd`, `x`, `y` and `z`, in order of time. They're
-  measured from the barycenter in astronomical units, on equatorial (ICRF) axes and *not* ecliptic
-  ones. They're interpolated linearly, which with a row for each day is good to 0.02 seconds. You
-  get a warning if any row is under 0.95 or over 1.05 au from the barycenter, or has z more than 0.01
-  from 0.4335 × y, but the table is still used. **One that passes can still be wrong,** as it is if
-  its dates are off, its signs are all flipped, it's measured from the Sun, or it's on ecliptic axes
-  and only covers a day or two at an equinox.
-- **The star's direction** is `--ra` in degrees or as hours:minutes:seconds, and `--dec` in degrees or
-  as degrees:minutes:seconds.
+## Speed
+On four cores, a search of 1,000 measurements over ten years takes 0.2 seconds, and one of 100,000 takes
+20. A fold of two million takes about 5 seconds and 450 MB.
 
-Time scales such as UTC and TDB aren't converted, so use the same one in all the files.
+Precise measurements among rough ones add little to a search, unless a few have so much of the weight
+that most powers print as 1.0000. If the measurements are bunched into a few nights, the grid of trial
+frequencies has to be finer in many places, and a search takes longer than their number suggests. Two
+or three nights that are years apart are the worst: 1,000 measurements take about a second if each
+night's run lasts hours, and from 5 to over 20 if it lasts only minutes or seconds.
 
-On four cores, 1,000 measurements over ten years take 0.2 seconds, and 100,000 take 20. Precise ones
-among rough ones add little, unless a few have so much of the weight that most powers print as 1.0000.
-If the measurements are bunched into a few nights, the grid has to be finer in many places, and a search
-takes longer than their number suggests. Two or three nights that are years apart are the worst: 1,000
-measurements take about a second if each night's run lasts hours, and up to 5 if it lasts minutes.
-Runs of a few seconds take several times as long again.
+## Known limits
+- A long list is slow. `--top 200` on 19,000 rows takes about two minutes.
+- A fold rounds some halves down, so with 80 bins the phase 0.0375 prints as 0.037. Its printed epoch
+  is rounded, so giving that back as `--epoch` can move a measurement to the last bin.
+- Twice the period can miss narrow eclipses, and can be wrongly called better if a few measurements
+  have most of the weight. Such weights can also give a fast star the warning of a slow one.
+- Stray quotes on a short line can pass for a note if a word is beside either one, and so mix two
+  rows' numbers.
+- You get no warning of an option that's given twice (the last one counts), decimal hours in `--ra`
+  (they're read as degrees), modified and full Julian dates in one fold, a rounded copy of a file, or a
+  file that's cut inside its last number.
+- A file is refused if it has an unquoted inch mark, as in `8" scope`, or text that isn't UTF-8.
 
 ## What's proved, and what's tested
-The numbers are those of the rules in NOTES.md. For all of them, reading the options and printing the
-reports, rows, flags and warnings are only tested. REVIEWS.md has the known bugs.
+The compiler has checked what's proved for every input, while what's tested has only been tried on
+chosen and random examples. Many tests compare the program with a plain model, which is a slow and
+simple way to get the same answer. `stet prove --thorough` runs the proofs, and
+`stet test --thorough --scripts` runs the tests.
 
-**Reading (6, 7).** Proved: once a file is split into rows and cells, each row becomes one measurement,
-in order, with the three numbers in its own columns, or else the file is refused. A file counts as
-corrected just if it has a `bjd` column. Checked on every call: a file has at least as many rows as
-lines that look like rows, which are those that have enough commas or three numbers, and don't begin
-with `#`. Only tested: the splitting, reading a number's digits, which `#` lines are warned of, that
-stray quotes can't give a row another's numbers, and that a good file is accepted. A short line that
-opens a quote before a word can't be told from the start of a real note, and is read as one.
+The numbers below are those of the rules in NOTES.md. For all of them, reading the options and printing
+the reports, rows, flags and warnings are only tested.
 
-**Correcting (1, 2).** Proved: a file's measurements are kept exactly as they are if it's marked as
-corrected. Otherwise each time gets the interpolated offset toward the star added once. None is lost,
-and those from earlier files aren't touched. An uncorrected file is refused exactly when one of its
-times is outside the table, or has no table. An interpolated position lies between the two rows
-around it, apart from rounding. As many files are added as were named, and one that's refused stops
-the run. Only tested: that those are the named files, reading the table and the star's direction, the
-speed of light, how accurate the interpolation is, and that correcting the output of `correct` changes
-nothing.
+**Reading (rules 6 and 7).** It's proved that once a file is split into rows and cells, each row becomes
+one measurement, in order, with the three numbers in its own columns, or else the file is refused. It's
+also proved that a file counts as corrected just if it has a `bjd` column. Every run checks that a file
+has at least as many rows as lines that look like rows, which are those that have enough commas or three
+numbers, and don't begin with `#`.
 
-**Repeats.** Proved: a measurement is counted as a repeat just if its three numbers equal an earlier
-one's. Only tested: that the counting is done on each file's corrected measurements.
+The splitting, the reading of a number's digits and the choice of which `#` lines to warn of are only
+tested. It's also only tested that a good file is accepted, and that stray quotes can't give a row
+another's numbers, apart from the known limit above.
 
-**Weighing (1, 3).** Proved: a search starts with every measurement's own corrected time, brightness
-and weight. All the times are shifted alike, and all the brightnesses are shifted and scaled alike.
-Every weight is above zero. A larger uncertainty never gets a larger weight, and it gets a smaller one
-if it's larger by a part in a million or more. Only tested, against a plain least-squares fit: that the
-periodogram then uses those weights correctly.
+**Correcting (rules 1 and 2).** It's proved that a file's measurements are kept exactly as they are if
+it's marked as corrected, and that otherwise each time gets the interpolated offset toward the star
+added once. None is lost, and those from earlier files aren't touched. The proofs also show that an
+uncorrected file is refused exactly when one of its times is outside the table or there's no table, and
+that an interpolated position lies between the two rows around it, apart from rounding. They show that
+as many files are added as were named, and that one that's refused stops the run.
 
-**Ranking (4).** Proved: the candidates are in order of power, and no two are within two steps of the
-grid of frequencies. Each is one of the peaks that were found. A peak that was found is left out only
-if it's beside a listed one that's as high, or the list is full of ones that are as high. Only tested,
-against a plain model: finding the peaks and their powers. **Nothing proves that the best peak is
-found.** That's tested on random, bunched and regular schedules, in wide and narrow ranges, and so is
-the shortcut that passes over a peak that can't make the list.
+It's only tested that those are the named files, and that correcting the output of `correct` changes
+nothing. Reading the table and the star's direction, the speed of light and the accuracy of the
+interpolation are only tested too.
 
-**A slow star (10).** Proved: its warning comes at most once, and never with `--max-period`. With or
-without it, the report gets the candidates as they were ranked, and every pair of aliases. Only tested,
-against a plain model: when it comes, and that it comes last.
+**Repeats.** It's proved that a measurement is counted as a repeat just if its three numbers equal an
+earlier one's. It's only tested that the counting is done on each file's corrected measurements.
 
-**Aliases (5).** Proved: the search asks for five candidates or more, however few are listed, and
-compares all that it gets. Two are paired as possible aliases if the difference or the sum of their
-frequencies is a strong rhythm of the times, which repeats within the span. Any other two are paired
-just if a search near their difference or sum finds a strong rhythm. A pair's rhythm has the strength
-that's given for it, and that's at most a millionth below `--min-rhythm`. A pair counts for both of its
-candidates, and for no other. Only tested, against a plain model: that this search finds any strong
-rhythm within half a peak's width and none beyond, and the span and the total weight that it uses.
+**Weighing (rules 1 and 3).** It's proved that a search starts with every measurement's own corrected
+time, brightness and weight, with all the times shifted alike, and all the brightnesses shifted and
+scaled alike. It's also proved that every weight is above zero, that a larger uncertainty never gets a
+larger weight, and that it gets a smaller one if it's larger by a part in a million or more. It's only
+tested, against a plain least-squares fit, that the periodogram then uses those weights correctly.
 
-**Folding (8, 9).** Proved, in exact arithmetic on the numbers' decimal digits: each bin has just the
-corrected measurements whose phases it holds, with a border in the later bin, and the bins' counts
-add up to all of them. Folding into bins fails exactly when there are no measurements, or one is over
-a billion periods from the epoch. Only tested: that the fold is given your `--period`, `--epoch` and
-`--bins`, turning a number into its digits, the default epoch, the means, and that folding the output
-of `correct` or `--csv` gives the same answer.
+**Ranking (rule 4).** It's proved that the candidates are in order of power, that no two are within two
+steps of the grid of frequencies, and that each is one of the peaks that were found. It's also proved
+that a peak that was found is left out only if it's beside a listed one that's as high, or the list is
+full of ones that are as high.
 
-**Twice the period (10).** Proved: trying it changes no candidate's rank or numbers. The rule for
-trying it asks for just 30 times or more, over four periods or more. The rule for calling it better
-asks for just a scatter under 0.8 times the period's own. Only tested: that those two rules are applied
-to the right times and scatters, and the scatters themselves, against a plain least-squares fit.
+Finding the peaks and their powers is only tested, against a plain model. **Nothing proves that the best
+peak is found.** That's tested on random, bunched and regular schedules, in wide and narrow ranges, and
+so is the shortcut that passes over a peak that can't make the list.
 
-**Dates (2, 6, 9).** Proved: a search or a fold is given just the measurements whose corrected times
-are between the dates, including both ends, unchanged and in order. With no dates, that's all of them.
-The warning is given the number that were left out, and the total. Only tested: that `correct` prints
-just those, that a bad row outside the dates is refused, and that each command gives the same answer as
-with the other rows deleted, or on a corrected copy.
+**Aliases (rule 5).** It's proved that the search asks for five candidates or more, however few are
+listed, and compares all that it gets. The proofs show that two are paired as possible aliases if the
+difference or the sum of their frequencies is a strong rhythm of the times, which repeats within the
+span, and that any other two are paired just if a search near their difference or sum finds a strong
+rhythm. They also show that a pair's rhythm has the strength that's given for it, which is at most a
+millionth below `--min-rhythm`, and that a pair counts for both of its candidates and for no other.
+
+It's only tested, against a plain model, that this search finds any strong rhythm within half a peak's
+width and none beyond, and that it uses the right span and total weight.
+
+**A slow star (rule 10).** It's proved that its warning comes at most once, and never with
+`--max-period`, and that with or without it, the report gets the candidates as they were ranked and
+every pair of aliases. When the warning comes is only tested, against a plain model, and so is its place
+after the other warnings.
+
+**Folding (rules 8 and 9).** It's proved, in exact arithmetic on the numbers' decimal digits, that each
+bin has just the corrected measurements whose phases it holds, with a border in the later bin, and that
+the bins' counts add up to all of them. It's also proved that folding into bins fails exactly when there
+are no measurements, or one is over a billion periods from the epoch.
+
+It's only tested that the fold is given your `--period`, `--epoch` and `--bins`, and that folding the
+output of `correct` or `--csv` gives the same answer. Turning a number into its digits, the default epoch
+and the means are only tested too.
+
+**Twice the period (rule 10).** It's proved that trying it changes no candidate's rank or numbers, that
+the rule for trying it asks for just 30 times or more over four periods or more, and that the rule for
+calling it better asks for just a scatter under 0.8 times the period's own. It's only tested that those
+two rules are applied to the right times and scatters. The scatters themselves are tested against a
+plain least-squares fit.
+
+**Dates (rules 2, 6 and 9).** It's proved that a search or a fold is given just the measurements whose
+corrected times are between the dates, including both ends, unchanged and in order, and all of them if
+there are no dates. It's also proved that the warning is given the total and the number that were left
+out. It's only tested that `correct` prints just those measurements, that a bad row outside the dates is
+refused, and that each command gives the same answer as with the other rows deleted, or on a corrected
+copy.
