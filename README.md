@@ -173,7 +173,7 @@ Precise measurements among rough ones add little to a search, unless a few have 
 that most powers print as 1.0000. If the measurements are bunched into a few nights, the grid of trial
 frequencies has to be finer in many places, and a search takes longer than their number suggests. Two
 or three nights that are years apart are the worst: 1,000 measurements take about a second if each
-night's run lasts hours, and from 5 to over 20 if it lasts only minutes or seconds.
+night's run lasts hours, and can take over 20 if it lasts only a few minutes or less.
 
 ## Known limits
 - A long list is slow. `--top 200` on 19,000 rows takes about two minutes.
